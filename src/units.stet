@@ -1,0 +1,71 @@
+// The quantities that the program measures, and the words for them. A screen reader may skip or
+// misread a symbol, so every unit and sign is spelled out.
+
+// Volumes are counted in whole picoliters, so that pouring from flask to flask is exact.
+pub const microliter = 1_000_000
+pub const milliliter = 1000 * microliter
+pub const max_volume = 1_000_000 * milliliter
+pub type Volume = Int where 0 <= it <= max_volume
+
+// Temperatures are counted in thousandths of a degree Celsius.
+pub const degree = 1000
+pub type Temperature = Int where -274 * degree <= it <= 10_000 * degree
+
+// Divides to the nearest whole number. Halves go up even below zero, so two readings that are a
+// whole number of tenths apart are still that far apart when they're spoken.
+fn nearest(count: Int, unit: Int) -> Int { (count + unit / 2).floor_div(unit) }
+
+// The temperature as it's spoken, which is to a tenth of a degree.
+pub fn to_tenth(temperature: Temperature) -> Int {
+  nearest(temperature, degree / 10) * (degree / 10)
+}
+
+// The time as it's spoken.
+pub fn to_second(time: Duration) -> Duration { (time + 500ms).round_down(1s) }
+
+// Writes a count of thousandths with no needless zeros, as in "64.5" or "minus 3".
+fn number(thousandths: Int) -> Text {
+  digits = Thousandths.units(thousandths.abs()).text().without_trailing_zeros()
+  if thousandths < 0 { "minus {digits}" } else { digits }
+}
+
+pub type Thousandths = Decimal(3)
+
+// Writes a count of thousandths of a unit, without rounding it.
+pub fn exactly(thousandths: Int, unit: Str) -> Text {
+  "{number(thousandths)} {unit}{if thousandths.abs() == 1000 { "" } else { "s" }}"
+}
+
+pub fn degrees(temperature: Temperature) -> Text {
+  "{exactly(to_tenth(temperature), "degree")} Celsius"
+}
+
+pub fn volume(amount: Volume) -> Text {
+  microliters = nearest(amount, microliter)
+  if microliters == 0 { return "less than 1 microliter" }
+  if microliters < 1000 { return microliters.with_noun("microliter") }
+  exactly(nearest(amount, milliliter / 10) * 100, "milliliter")
+}
+
+pub fn duration(time: Duration) -> Text {
+  seconds = to_second(time).seconds()
+  parts = [(seconds / 3600, "hour"), (seconds / 60 % 60, "minute"), (seconds % 60, "second")]
+  words = parts.filter(part => part.0 > 0).map(part => part.0.with_noun(part.1))
+  if words.is_empty() { "less than 1 second" } else { words.join(" ") }
+}
+
+// Distillation never makes a liquid perfectly pure, so this never says 0 or 100 percent.
+pub fn percent(share: F64) -> Text {
+  tenths = (share * 1000.0).round().to_int(0, 1000) else panic("a share is from 0 to 1")
+  match tenths {
+    0 => "less than 0.1 percent"
+    1000 => "more than 99.9 percent"
+    else => "{number(tenths * 100)} percent"
+  }
+}
+
+// Joins phrases as in "a, b and c".
+pub fn listed(phrases: [Text]) -> Text {
+  last = phrases.last() else panic("there is something to list")
+  if phrases.size == 1 { last } else { "{phrases[..phrases.size - 1].join(", ")} and {last}" }
+}
