@@ -1,0 +1,172 @@
+// Reads the tutor's file, and refuses a setup that can't be distilled.
+import json { Json }
+import unicode
+import ./units { Volume }
+import ./vapor { Curve, kelvin_at_zero_celsius }
+
+pub data Liquid { name: Text, volume: Volume, moles_per_milliliter: F64, curve: Curve }
+
+pub data Setup {
+  liquids: List<Liquid>,
+  stages: Stages,  // above the pot, so 0 is a simple distillation
+  watts: Positive,
+  returned_percent: ReturnedPercent,
+  leave_percent: LeavePercent,
+  kilopascals: Positive,
+}
+
+pub type Stages = Int where it >= 0, "can't be negative"
+pub type Positive = F64 where 0.0 < it < F64.infinity(), "must be above 0"
+pub type LeavePercent = Int where 1 <= it <= 99, "must be a whole number from 1 to 99"
+
+pub type ReturnedPercent = F64
+  where 0.0 <= it < 100.0, "must be at least 0 and below 100, or nothing would be collected"
+
+// A setup's failure, as one or two sentences for the tutor.
+pub data Refused { reason: Text }
+
+data SetupFile {
+  liquids: List<LiquidEntry>,
+  antoine_units: AntoineUnits,
+  stages: Stages,
+  watts: Positive,
+  returned_percent: ReturnedPercent,
+  leave_percent: LeavePercent = 5,
+  kilopascals: Positive = 101.325,
+}
+
+SetupFile is Json
+
+data LiquidEntry {
+  name: Name,
+  milliliters: Milliliters,
+  grams_per_milliliter: Positive,
+  grams_per_mole: Positive,
+  antoine: Antoine,
+}
+
+// log10(pressure) = a - b / (temperature + c)
+data Antoine { a: F64, b: Positive, c: F64 }
+
+// The constants look alike in both systems, so the file has to say which one it uses.
+table AntoineUnits | kilopascals: F64 | reading_at_zero_celsius: F64 {
+  mmhg_celsius     | 101.325 / 760.0  | 0.0
+  bar_kelvin       | 100.0            | kelvin_at_zero_celsius
+}
+
+type Milliliters = F64 where 0.001 <= it <= 1_000_000.0, "must be from 0.001 to 1000000"
+type Name = Text where is_speakable(it), "must be one line of text that isn't blank"
+
+fn is_speakable(name: Str) -> Bool {
+  not unicode.trim(name).is_empty() and name.chars.all(c => unicode.is_printable(c))
+}
+
+pub fn read(source: [u8]) -> Setup {
+  file = json.decode_strict<SetupFile>(source, accepts_non_finite: false) catch e {
+    fail Refused { reason: explain(e, source) }
+  }
+
+  liquids = file.liquids.map(entry => entry.liquid(file.antoine_units, file.kilopascals))
+  check_amounts(liquids)
+  check_names(liquids)
+  check_curves(liquids)
+  Setup {
+    liquids,
+    stages: file.stages,
+    watts: file.watts,
+    returned_percent: file.returned_percent,
+    leave_percent: file.leave_percent,
+    kilopascals: file.kilopascals,
+  }
+}
+
+fn explain(error: json.Error, source: [u8]) -> Text {
+  place = if error.offset is some(offset) {
+    "On line {source[..offset].count(byte => byte == '\n') + 1} of the setup"
+  } else {
+    "In the setup"
+  }
+
+  field = error.path.cut_last('.').1 else error.path
+  reason = "{error.reason}"
+  if error.cause is :not_json { return "{place}, the text isn't valid JSON." }
+
+  // The reason for an unknown field repeats its place, and may end with a suggestion.
+  if reason.cut_text("isn't allowed here").1 is some(rest) {
+    return "{place}, the field {field} isn't allowed here{if rest.is_empty() { "." } else { rest }}"
+  }
+
+  if field.is_empty() {
+    "{place}, the text {reason}."
+  } else {
+    "{place}, the field {field} {reason}."
+  }
+}
+
+fn LiquidEntry.liquid(self, system: AntoineUnits, kilopascals: F64) -> Liquid {
+  Liquid {
+    name: unicode.trim(@name),
+    volume: (@milliliters * F64(units.milliliter)).round().to_int(0, units.max_volume)
+      else panic("Milliliters is within the range of Volume"),
+    moles_per_milliliter: @grams_per_milliliter / @grams_per_mole,
+    curve: Curve {
+      a: @antoine.a * 10.0.ln() - (kilopascals / system.kilopascals).ln(),
+      b: @antoine.b * 10.0.ln(),
+      c: @antoine.c + system.reading_at_zero_celsius,
+    },
+  }
+}
+
+fn check_amounts(liquids: [Liquid]) {
+  if liquids.is_empty() {
+    fail Refused { reason: "The setup needs at least one liquid." }
+  }
+
+  var total: Volume = 0
+  for liquid in liquids {
+    total = Volume.of(total + liquid.volume) else fail Refused {
+      reason: "The liquids come to more than {units.volume(units.max_volume)}.",
+    }
+
+    if Positive.of(liquid.moles_per_milliliter) is none {
+      fail Refused { reason: "The density and molar mass of {liquid.name} are too far apart." }
+    }
+  }
+}
+
+// Names that differ only in their capitals sound the same.
+fn check_names(liquids: [Liquid]) {
+  var heard = Set<Text>()
+  for liquid in liquids {
+    key = unicode.name_key(liquid.name)
+    if heard.has(key) {
+      fail Refused { reason: "Two liquids are named {liquid.name}." }
+    }
+
+    heard.add(key)
+  }
+}
+
+const hottest_boiling_point = 9999.0  // This is within the range of `units.Temperature`.
+
+// Every temperature of a run is between the lowest boiling point and the highest, so each curve has
+// to make sense from the lowest one up.
+fn check_curves(liquids: [Liquid]) {
+  for liquid in liquids {
+    boiling_point = liquid.curve.boiling_point()
+    if not (max(-kelvin_at_zero_celsius, -liquid.curve.c) < boiling_point < hottest_boiling_point) {
+      fail Refused {
+        reason: "The constants for {liquid.name} give no believable boiling point at this pressure.",
+      }
+    }
+  }
+
+  coolest = liquids.min_by(liquid => liquid.curve.boiling_point()) else panic("there is a liquid")
+  for liquid in liquids {
+    if coolest.curve.boiling_point() + liquid.curve.c <= 0.0 {
+      fail Refused {
+        reason: "The constants for {liquid.name} don't reach down to where {coolest.name} boils.",
+      }
+    }
+  }
+}

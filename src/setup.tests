@@ -1,0 +1,67 @@
+import ./samples
+
+fn read_changed(from: Str, to: Str) -> Setup {
+  expect samples.benzene_toluene_file.contains(from)
+  read(samples.benzene_toluene_file.replace(from, to))
+}
+
+fn refusal(from: Str, to: Str) -> Text {
+  _ = read_changed(from, to) catch e { return e.reason }
+  "accepted"
+}
+
+test "both systems of units give the measured boiling points" {
+  liquids = samples.benzene_toluene().liquids + samples.three_alkanes().liquids
+  for at, measured in [80.1, 110.6, 36.1, 68.7, 125.6] {
+    expect liquids[at].curve.boiling_point().is_near(measured, 0.1)
+  }
+}
+
+test "amounts are read, and what's left out takes its default" {
+  setup = samples.benzene_toluene()
+  expect setup.liquids[0].volume == 40 * units.milliliter
+  expect setup.liquids[0].moles_per_milliliter.is_near(0.011215, 1e-6)
+  expect (setup.stages, setup.leave_percent, setup.kilopascals) == (8, 5, 101.325)
+}
+
+test "a vacuum lowers the boiling point" {
+  setup = read_changed(`"stages"`, `"kilopascals": 13.33, "stages"`)
+  expect setup.liquids[0].curve.boiling_point().is_near(26.1, 0.1)
+}
+
+test "a mistake in a field is refused with its line" {
+  expect refusal(`"stages": 8`, `"stages": -1`)
+    == "On line 2 of the setup, the field stages can't be negative."
+  expect refusal(`"watts": 50`, `"watts": 0`)
+    == "On line 3 of the setup, the field watts must be above 0."
+  expect refusal(`: 80,`, `: 100,`).ends_with("below 100, or nothing would be collected.")
+  expect refusal(`"watts": 50,`, "") == "On line 1 of the setup, the field watts is needed."
+  expect refusal(`"watts"`, `"wats"`)
+    == "On line 3 of the setup, the field wats isn't allowed here. Did you mean watts?"
+  expect refusal(`"watts"`, `"color": 1, "watts"`)
+    == "On line 3 of the setup, the field color isn't allowed here."
+  expect refusal(`"mmhg_celsius"`, `"torr"`)
+    == "On line 5 of the setup, the field antoine_units must be mmhg_celsius or bar_kelvin."
+  expect refusal(`"watts": 50,`, `"watts": 50`)
+    == "On line 4 of the setup, the text isn't valid JSON."
+  expect refusal(`"milliliters": 60`, `"milliliters": 0`)
+    == "On line 13 of the setup, the field milliliters must be from 0.001 to 1000000."
+  expect refusal(`"toluene"`, each(`" "`, `"two\nlines"`))
+    == "On line 13 of the setup, the field name must be one line of text that isn't blank."
+}
+
+test "liquids that can't be distilled together are refused" {
+  expect refusal(`"toluene"`, `"Benzene "`) == "Two liquids are named Benzene."
+  expect refusal(`"milliliters": 60`, `"milliliters": 1000000`)
+    == "The liquids come to more than 1000000 milliliters."
+  expect refusal("92.14", "1e-320") == "The density and molar mass of toluene are too far apart."
+  expect refusal("6.95464", each("2.0", "2.881", "1e308"))
+    == "The constants for toluene give no believable boiling point at this pressure."
+  expect refusal("219.482", "-90")
+    == "The constants for toluene don't reach down to where benzene boils."
+}
+
+test "a setup needs a liquid" {
+  source = `{"stages":0,"watts":1,"returned_percent":0,"antoine_units":"bar_kelvin","liquids":[]}`
+  expect read(source) fails Refused { reason: "The setup needs at least one liquid." }
+}
