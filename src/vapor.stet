@@ -14,7 +14,7 @@ pub data Curve { a: F64, b: F64, c: F64 }
 pub data Unsettled {}
 
 // The logarithm of a liquid's share of the vapor, divided by its share of the liquid.
-fn Curve.log_volatility(self, celsius: F64) -> F64 { @a - @b / (celsius + @c) }
+pub fn Curve.log_volatility(self, celsius: F64) -> F64 { @a - @b / (celsius + @c) }
 
 // How much `log_volatility` gains with each degree.
 fn Curve.slope(self, celsius: F64) -> F64 { @b / (celsius + @c).powi(2) }
