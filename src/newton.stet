@@ -9,8 +9,8 @@ const nudge = 1e-6  // for measuring slopes
 // a slope of about 1 or less.
 //
 // A column that is pinched has long flats, where an unknown has to travel far before any error
-// changes. The damping limits a step there to error / damping. It shrinks while steps do no harm,
-// so that they cross the flat, and grows when one overshoots.
+// changes. The damping limits a step there to error / damping. It shrinks while steps make
+// progress, so that they cross the flat, and grows when one overshoots.
 pub fn solve(
   take guess: List<F64>,
   errors_at: fn([F64]) -> List<F64> fails Unsettled,
@@ -25,7 +25,7 @@ pub fn solve(
     trial = List.filled_by(guess.size, at => guess[at] - step[at])
     if trial.all(unknown => unknown.is_finite()) {
       trial_errors = errors_at(trial)
-      if length(trial_errors) < length(errors) * 1.001 {
+      if is_progress(errors, trial_errors, predicted: step.map(part => part * damping)) {
         guess = trial
         errors = trial_errors
         slopes.clear()
@@ -38,6 +38,13 @@ pub fn solve(
   }
 
   fail Unsettled {}
+}
+
+// The way to a solution can lead through larger errors, so a step also counts if it went much as
+// the slopes predicted. Asking only for smaller errors leaves some mixtures stuck.
+fn is_progress(before: [F64], after: [F64], predicted: [F64]) -> Bool {
+  surprise = List.filled_by(after.size, at => after[at] - predicted[at])
+  length(after) < length(before) or length(surprise) < length(before) / 2.0
 }
 
 fn length(vector: [F64]) -> F64 { vector.sum(part => part * part).sqrt() }

@@ -1,8 +1,49 @@
 // Setups that the tests of several modules share.
 import ./setup { Setup }
+import ./units
+import ./vapor { Curve }
 
 pub const benzene_toluene_file: [u8] = embed "../examples/benzene-toluene.json"
 pub const three_alkanes_file: [u8] = embed "../examples/three-alkanes.json"
 
 pub fn benzene_toluene() -> Setup { setup.read(benzene_toluene_file) }
 pub fn three_alkanes() -> Setup { setup.read(three_alkanes_file) }
+
+// A made-up liquid, for generated tests. It follows Trouton's rule, roughly.
+pub data MadeUp { boils_at: BoilingPoint, size: Portion, is_bulky: Bool, is_steep: Bool }
+
+pub type BoilingPoint = Int where -20 <= it <= 300
+
+pub table Portion | microliters: Int {
+  trace           | 1
+  little          | 2000
+  plenty          | 50_000
+  lots            | 300_000
+}
+
+pub table Reflux | percent: F64 {
+  nothing        | 0.0
+  little         | 10.0
+  half           | 50.0
+  most           | 90.0
+  nearly_all     | 99.9
+}
+
+pub type Mixture = List<MadeUp> where 1 <= it.size <= 4
+pub type FewStages = Int where 0 <= it <= 30
+pub data Experiment { mixture: Mixture, stages: FewStages, reflux: Reflux }
+
+pub fn Experiment.setup(self) -> Setup {
+  var liquids = List<setup.Liquid>()
+  for at, made_up in @mixture {
+    a = if made_up.is_steep { 12.0 } else { 9.3 }
+    liquids.push(setup.Liquid {
+      name: "liquid {at + 1}",
+      volume: made_up.size.microliters * units.microliter,
+      moles_per_milliliter: if made_up.is_bulky { 0.006 } else { 0.055 },
+      curve: Curve { a, b: a * (F64(made_up.boils_at) + 220.0), c: 220.0 },
+    })
+  }
+
+  Setup { ..benzene_toluene(), liquids, stages: @stages, returned_percent: @reflux.percent }
+}

@@ -1,0 +1,88 @@
+// Steps a distillation from its first drop until the heat is turned off.
+import ./column { Column, Level }
+import ./setup { Setup }
+import ./units { Temperature, Volume }
+import ./vapor
+
+// The still as a drop is about to fall. Each list has an item for each of the setup's liquids.
+pub data Sample {
+  time: Duration,
+  thermometer: Temperature,  // at the top of the column
+  pot_temperature: Temperature,
+  left: List<Volume>,   // in the pot, which still holds the drop
+  log_drop: List<F64>,  // the logarithms of the drop's shares, by volume
+}
+
+// The failure of a run that would outlast the clock, which counts some 36,000 years.
+pub data Endless {}
+
+// A step is a ten-thousandth of what was poured in, whatever the size of a real drop.
+const default_steps_per_percent = 100
+
+pub fn Sample.drop_shares(self) -> List<F64> { @log_drop.map(log => log.exp()) }
+
+// The first sample is the first drop. The last one's drop is never collected.
+pub fn run(setup: Setup, steps_per_percent: Int = default_steps_per_percent) -> List<Sample> {
+  require steps_per_percent >= 2
+
+  // The stock has fractions of a picoliter, so that rounding can't build up from step to step.
+  var stock = setup.liquids.map(liquid => F64(liquid.volume))
+  drop_size = stock.sum() / F64(100 * steps_per_percent)
+  var guess = vapor.log_shares(stock.map(amount => amount.ln()))
+  var left = setup.liquids.map(liquid => liquid.volume)
+  var samples = List<Sample>(), seconds = 0.0
+  for _ in 0..=(100 - setup.leave_percent) * steps_per_percent {
+    present = places_of_present(left)
+    separation = column_for(setup, present).separate(
+      vapor.log_shares(present.map(at => stock[at].ln())),
+      drop_size / present.sum(at => stock[at]),
+      present.map(at => guess[at]),
+    )
+
+    guess = spread(separation.log_drop, present, left.size, -F64.infinity())
+    samples.push(Sample {
+      time: Duration.from_float_seconds(seconds) else fail Endless {},
+      thermometer: temperature(separation.top_celsius),
+      pot_temperature: temperature(separation.pot_celsius),
+      left,
+      log_drop: guess,
+    })
+
+    seconds += drop_size / F64(units.milliliter) * separation.joules_per_milliliter / setup.watts
+    for index, at in present {
+      stock[at] *= 1.0 - separation.portions[index]
+      left[at] = stock[at].round().to_int(0, left[at]) else panic("a portion is from 0 to 1")
+    }
+  }
+
+  samples
+}
+
+// The column's stages at a sample, from the top down.
+pub fn levels(setup: Setup, sample: Sample) -> List<Level> {
+  present = places_of_present(sample.left)
+  column_for(setup, present).levels(present.map(at => sample.log_drop[at])).map(level => {
+    Level { ..level, shares: spread(level.shares, present, sample.left.size, 0.0) }
+  })
+}
+
+pub fn temperature(celsius: F64) -> Temperature {
+  thousandths = (celsius * F64(units.degree)).round().to_int() else panic("it's a number")
+  Temperature.of(thousandths) else panic("it's between the boiling points, which were checked")
+}
+
+// A liquid that has boiled away has no logarithm, so the column leaves it out.
+fn places_of_present(left: [Volume]) -> List<Int> {
+  List.filled_by(left.size, at => at).filter(at => left[at] > 0)
+}
+
+fn column_for(setup: Setup, present: [Int]) -> Column {
+  Column.new(setup, present.map(at => setup.liquids[at]))
+}
+
+// Turns a value for each liquid that's present into a value for every liquid.
+fn spread(values: [F64], present: [Int], size: Int, absent: F64) -> List<F64> {
+  var all = List.filled(size, absent)
+  for index, at in present { all[at] = values[index] }
+  all
+}

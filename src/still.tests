@@ -1,0 +1,64 @@
+import ./samples { Experiment, MadeUp }
+import ./vapor { Curve }
+
+test "a simple distillation follows Rayleigh's equation" {
+  // The first liquid is always 2.5 times as volatile as the second.
+  var setup = Setup { ..samples.benzene_toluene(), stages: 0 }
+  heavy = setup.liquids[1].curve
+  setup.liquids[0].curve = Curve { ..heavy, a: heavy.a + 2.5.ln() }
+  for sample in run(setup) {
+    light_left = F64(sample.left[0]) / F64(setup.liquids[0].volume)
+    heavy_left = F64(sample.left[1]) / F64(setup.liquids[1].volume)
+    expect light_left.is_near(heavy_left.pow(2.5), 1e-4)
+  }
+}
+
+test "a pure liquid holds its boiling point, and takes its heat of vaporization" {
+  var setup = Setup { ..samples.benzene_toluene(), leave_percent: 50 }
+  setup.liquids.truncate(1)
+  taken = run(setup, 2)
+  expect taken.all(sample => sample.thermometer == 80_100 and sample.pot_temperature == 80_100)
+
+  // 20 milliliters are 0.2243 moles, and five times that is boiled, at 31.96 kilojoules a mole.
+  last = taken[taken.size - 1]
+  expect last.left == [20 * units.milliliter]
+  expect last.time.float_seconds().is_near(0.2243 * 5.0 * 31_960.0 / 50.0, 0.5)
+}
+
+test "a heater that would take too long is refused" {
+  expect run(Setup { ..samples.benzene_toluene(), watts: 1e-12 }, 2) fails Endless {}
+}
+
+test "any mixture settles, and stays between its boiling points" (experiment: Experiment) {
+  setup = experiment.setup()
+  taken = run(setup, 2)
+  coolest = experiment.mixture.map(liquid => liquid.boils_at).min() else panic("there's one")
+  hottest = experiment.mixture.map(liquid => liquid.boils_at).max() else panic("there's one")
+  for at, sample in taken {
+    expect coolest * 1000 <= sample.thermometer <= sample.pot_temperature <= hottest * 1000
+    expect sample.drop_shares().sum().is_near(1.0, 1e-9)
+    if at > 0 { expect sample.time >= taken[at - 1].time }
+  }
+
+  share_left = F64(taken[taken.size - 1].left.sum()) / F64(taken[0].left.sum())
+  expect share_left.is_near(0.05, 1e-5)
+}
+
+test "a mixture settles even if the solver's errors have to grow on the way" {
+  mixture: samples.Mixture = [
+    MadeUp { boils_at: 13, size: :plenty, is_bulky: false, is_steep: false },
+    MadeUp { boils_at: -17, size: :lots, is_bulky: false, is_steep: true },
+    MadeUp { boils_at: 76, size: :trace, is_bulky: false, is_steep: true },
+  ]
+  expect run(Experiment { mixture, stages: 27, reflux: :little }.setup(), 2).size == 191
+}
+
+test "a liquid that has boiled away is in no stage" {
+  setup = Setup { ..samples.three_alkanes(), returned_percent: 99.0 }
+  taken = run(setup, 2)
+  last = taken[taken.size - 1]
+  expect last.left[0] == 0
+  stages = levels(setup, last)
+  expect stages.size == 6
+  expect stages.all(level => level.shares[0] == 0.0 and level.shares[2] > 0.999)
+}
