@@ -21,7 +21,7 @@ pub fn solve(
     if length(errors) < tolerance { return guess }
     if slopes.is_empty() { slopes = measure_slopes(guess, errors, errors_at) }
 
-    step = damped_step(slopes, errors, damping)
+    step = damped_step(copy slopes, errors, damping)
     trial = List.filled_by(guess.size, at => guess[at] - step[at])
     if trial.all(unknown => unknown.is_finite()) {
       trial_errors = errors_at(trial)
