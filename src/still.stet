@@ -1,5 +1,6 @@
 // Steps a distillation from its first drop until the heat is turned off.
 import ./column { Column, Level }
+import ./plateaus { Reading }
 import ./setup { Setup }
 import ./units { Temperature, Volume }
 import ./vapor
@@ -19,6 +20,7 @@ pub data Endless {}
 // A step is a ten-thousandth of what was poured in, whatever the size of a real drop.
 const default_steps_per_percent = 100
 
+pub fn Sample.reading(self) -> Reading { Reading { time: @time, temperature: @thermometer } }
 pub fn Sample.drop_shares(self) -> List<F64> { @log_drop.map(log => log.exp()) }
 
 // The first sample is the first drop. The last one's drop is never collected.

@@ -1,0 +1,93 @@
+// Finds the turning points of a run. Nothing here knows the level of detail or the flask changes,
+// so they can't affect an event's number.
+import ./plateaus { Reading, Steadiness, Stretch }
+import ./still { Sample }
+
+// `at` is the sample at which the event begins. A liquid is its place in the setup.
+pub data Event { at: Size, kind: Kind }
+
+pub type Kind =
+  | start
+  | turns_impure(liquid: Size)
+  | takes_over(liquid: Size)
+  | turns_pure(liquid: Size)
+  | rise(Stretch)
+  | fall(Stretch)  // This is rare, and takes liquids whose vapor pressure curves cross.
+  | plateau(Stretch)
+  | end
+
+// The percentage from which a drop counts as pure. Only one liquid at a time can be above half.
+pub type Purity = Tenths where 50 < it < 100, "has to be above 50 and below 100"
+pub type Tenths = Decimal(1)
+
+// Events at the same moment are told with the drops first, and then what the thermometer does next.
+pub fn find(samples: [Sample], steadiness: Steadiness, purity: Purity) -> List<Event> {
+  require samples.size > 0
+
+  var events: List<Event> = [Event { at: 0, kind: :start }]
+  events.append(purity_events(samples, purity))
+  events.append(thermometer_events(samples.map(sample => sample.reading()), steadiness))
+  events.push(Event { at: samples.size - 1, kind: :end })
+  events.sort_by(event => event.at)
+  events
+}
+
+fn thermometer_events(readings: [Reading], steadiness: Steadiness) -> List<Event> {
+  var events = List<Event>(), since: Size = 0
+  for plateau in plateaus.find(readings, steadiness) {
+    events.extend(
+      movement(readings, Stretch { first: since, last: plateau.first }, steadiness.band)
+    )
+    events.push(Event { at: plateau.first, kind: :plateau(plateau) })
+    since = plateau.last
+  }
+
+  events + movement(readings, Stretch { first: since, last: readings.size - 1 }, steadiness.band)
+}
+
+// Between plateaus, the thermometer is only worth a mention if it moves by more than the band.
+fn movement(readings: [Reading], gap: Stretch, band: Int) -> List<Event> {
+  gain = readings[gap.last].temperature - readings[gap.first].temperature
+  if gain.abs() <= band { return [] }
+  [Event { at: gap.first, kind: if gain > 0 { :rise(gap) } else { :fall(gap) } }]
+}
+
+fn purity_events(samples: [Sample], purity: Purity) -> List<Event> {
+  var events = List<Event>()
+  var leader = main_liquid(samples[0]), pure = pure_liquid(samples[0], purity)
+  for at, sample in samples {
+    now_pure = pure_liquid(sample, purity)
+    if now_pure != pure and pure is some(liquid) {
+      events.push(Event { at, kind: :turns_impure(liquid) })
+    }
+
+    // The margin keeps two liquids with equal shares from taking turns.
+    shares = millionths(sample)
+    if shares[main_liquid(sample)] > shares[leader] + 1 {
+      leader = main_liquid(sample)
+      events.push(Event { at, kind: :takes_over(leader) })
+    }
+
+    if now_pure != pure and now_pure is some(liquid) {
+      events.push(Event { at, kind: :turns_pure(liquid) })
+    }
+
+    pure = now_pure
+  }
+
+  events
+}
+
+fn main_liquid(sample: Sample) -> Size {
+  sample.log_drop.find_max_by(log => log) else panic("there is a liquid")
+}
+
+fn pure_liquid(sample: Sample, purity: Purity) -> Size? {
+  millionths(sample).find_where(share => share >= purity.units * 1000)
+}
+
+// Rounding removes the solver's noise, which would make a share that sits on the limit flicker.
+fn millionths(sample: Sample) -> List<Int> {
+  sample.drop_shares()
+    .map(share => (share * 1e6).round().to_int() else panic("a share is a number"))
+}
