@@ -18,7 +18,7 @@ pub data Sample {
 pub data Endless {}
 
 // A step is a ten-thousandth of what was poured in, whatever the size of a real drop.
-const default_steps_per_percent = 100
+pub const default_steps_per_percent = 100
 
 pub fn Sample.reading(self) -> Reading { Reading { time: @time, temperature: @thermometer } }
 pub fn Sample.drop_shares(self) -> List<F64> { @log_drop.map(log => log.exp()) }

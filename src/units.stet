@@ -40,6 +40,9 @@ pub fn degrees(temperature: Temperature) -> Text {
   "{exactly(to_tenth(temperature), "degree")} Celsius"
 }
 
+// The first number of a pair that shares its unit, as in "from 60 to 80 degrees Celsius".
+pub fn bare_degrees(temperature: Temperature) -> Text { number(to_tenth(temperature)) }
+
 pub fn volume(amount: Volume) -> Text {
   microliters = nearest(amount, microliter)
   if microliters == 0 { return "less than 1 microliter" }

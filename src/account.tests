@@ -1,0 +1,52 @@
+import ./plateaus { Steadiness }
+import ./samples { Experiment }
+import ./setup { Setup }
+
+const usual = Steadiness { band: 1000, hold: 2m }
+
+fn story_of(setup: Setup) -> Story { Story.new(setup, usual, 95, steps_per_percent: 2) }
+
+// A line is sentences made of words and numbers, with no symbols or spacing to give it a layout,
+// and every number that isn't a label leads to a unit.
+fn expect_speakable(line: Str) {
+  expect line[0] is 'A'..='Z' and line.ends_with(".") and not line.contains("  ")
+  expect line.bytes.all(byte => byte.is_letter() or byte.is_digit() or " .,".has(byte))
+  words = line.words().map(word => word.trim_chars(ascii_set(".,")))
+  for at, word in words {
+    if not word[0].is_digit() or words[at - 1].lower_ascii() is "event" | "liquid" { continue }
+    unit = words[at + 1].trim_suffix("s")
+    if unit is "to" | "and" {
+      expect words[at + 2..].first_items(3).any(later => later.starts_with("degree"))
+    } else {
+      expect unit is "degree" | "percent" | "milliliter" | "microliter" | "hour" | "minute"
+        | "second" | "event"
+    }
+  }
+}
+
+test "every line can be spoken" (experiment: Experiment) {
+  for line in tell(story_of(experiment.setup())) { expect_speakable(line) }
+}
+
+test "a single liquid has one plateau at one temperature" {
+  var setup = samples.benzene_toluene()
+  setup.liquids.truncate(1)
+  expect tell(story_of(setup))[2..] == [
+    "Event 1 comes at the start. The first drop falls at 80.1 degrees Celsius. It is more than 99.9 percent benzene.",
+    "Event 2 comes at the start. A plateau begins. The thermometer stays at 80.1 degrees Celsius for 22 minutes 42 seconds.",
+    "Event 3 comes at 22 minutes 42 seconds. The heat is turned off at 80.1 degrees Celsius, with 2 milliliters left in the pot.",
+  ]
+}
+
+test "a run that's too quick for a plateau says so" {
+  lines = tell(story_of(Setup { ..samples.benzene_toluene(), watts: 1000.0 }))
+  expect lines[2]
+    == "The thermometer never stays within a band of 1 degree Celsius for 2 minutes, so there is no plateau."
+  expect not lines.any(line => line.contains("A plateau begins"))
+}
+
+test "a fall is told as one" {
+  event = Event { at: 0, kind: :fall(Stretch { first: 0, last: 1 }) }
+  expect what_happens(story_of(samples.benzene_toluene()), event)
+    .starts_with("A fall begins. The thermometer sinks from 80.2 to ")
+}
