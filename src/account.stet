@@ -2,26 +2,74 @@
 // step from line to line.
 import ./events { Event }
 import ./plateaus { Stretch }
+import ./still { Sample }
 import ./story { Story }
-import ./units { degrees, duration, listed, percent, volume }
+import ./units { Volume, degrees, duration, listed, percent, volume }
 
-pub fn tell(story: Story) -> List<Text> {
-  var lines = introduction(story)
-  for index in 0..story.events.size { lines.push(headline(story, index)) }
-  lines
+// Each level says all that the one before it does, and adds lines.
+pub type Detail = short | full | stages
+
+// What's said about one event. Only the headline is told at every level of detail.
+data Passage { headline: Text, more: List<Text> }
+
+pub fn tell(story: Story, detail: Detail) -> List<Text> {
+  introduction(story, detail) + passages(story, detail).flat_map(passage => passage.lines())
 }
 
-fn introduction(story: Story) -> List<Text> {
+// Tells one event alone, in the same words.
+pub fn tell_event(story: Story, detail: Detail, index: Size) -> List<Text> {
+  passages(story, detail)[index].lines()
+}
+
+fn Passage.lines(self) -> List<Text> { [@headline] + @more }
+
+fn passages(story: Story, detail: Detail) -> List<Passage> {
+  // The level of detail can't add, drop, move or renumber an event.
+  claim if succeeds { result.size == story.events.size }
+  claim if succeeds {
+    every index, passage in result { passage.headline == headline(story, index) }
+  }
+
+  var told = List<Passage>()
+  for index, event in story.events {
+    more = match detail {
+      :short => []
+      :full => particulars(story, event)
+      :stages => particulars(story, event) + stage_by_stage(story, story.samples[event.at])
+    }
+
+    told.push(Passage { headline: headline(story, index), more })
+  }
+
+  told
+}
+
+fn introduction(story: Story, detail: Detail) -> List<Text> {
   poured = story.setup.liquids.map(liquid => "{volume(liquid.volume)} of {liquid.name}")
-  var lines: List<Text> = [
-    "The pot starts with {listed(poured)}.",
-    "There are {story.events.size} events. Times count from the first drop, and percentages are by volume.",
-  ]
+  var lines: List<Text> = ["The pot starts with {listed(poured)}."]
+  if detail is not :short { lines.append(conditions(story)) }
+  lines.push(
+    "There are {story.events.size} events. Times count from the first drop, and percentages are by volume."
+  )
   if not story.events.any(event => event.kind is :plateau(_)) {
     lines.push("The thermometer never stays {steady_rule(story)}, so there is no plateau.")
   }
 
   lines
+}
+
+fn conditions(story: Story) -> List<Text> {
+  setup = story.setup
+  var lines: List<Text> = [
+    "The pressure is {units.as_given(setup.kilopascals, "kilopascal")}, and the heater gives {units.as_given(setup.watts, "watt")}.",
+    "The column has {setup.stages.with_noun("stage")} above the pot, and {setup.returned_percent.without_exponent()} percent of the condensed vapor is returned.",
+  ]
+  for liquid in setup.liquids {
+    boiling_point = still.temperature(liquid.curve.boiling_point())
+    lines.push("By itself, {liquid.name} boils at {degrees(boiling_point)}.")
+  }
+
+  lines + ["A plateau has to stay {steady_rule(story)}."]
 }
 
 fn steady_rule(story: Story) -> Text {
@@ -45,11 +93,11 @@ fn what_happens(story: Story, event: Event) -> Text {
   match event.kind {
     :start => "The first drop falls at {reading}. It is {mixture(story, sample.drop_shares())}."
     :turns_impure(liquid) =>
-      "The drops are now less than {limit} {liquids[liquid].name}, at {reading}."
+      "The share of {liquids[liquid].name} in the drops falls below {limit}, at {reading}."
     :takes_over(liquid) =>
       "The main liquid in the drops becomes {liquids[liquid].name}, at {reading}."
     :turns_pure(liquid) =>
-      "The drops are now at least {limit} {liquids[liquid].name}, at {reading}."
+      "The share of {liquids[liquid].name} in the drops reaches {limit}, at {reading}."
     :rise(stretch) => "A rise begins. The thermometer climbs {journey(story, stretch)}."
     :fall(stretch) => "A fall begins. The thermometer sinks {journey(story, stretch)}."
     :plateau(stretch) => {
@@ -57,6 +105,65 @@ fn what_happens(story: Story, event: Event) -> Text {
     }
     :end => "The heat is turned off at {reading}, with {volume(sample.left.sum())} left in the pot."
   }
+}
+
+fn particulars(story: Story, event: Event) -> List<Text> {
+  sample = story.samples[event.at]
+  var lines = match event.kind {
+    :start | :end => List<Text>()
+    :turns_impure(_) | :takes_over(_) | :turns_pure(_) => [drops(story, sample)]
+    :plateau(stretch) => [drops(story, sample), outcome(story, stretch)]
+    :rise(stretch) | :fall(stretch) => {
+      [drops(story, sample), outcome(story, stretch), halfway(story, stretch)]
+    }
+  }
+
+  if event.at > 0 {
+    lines.push("The total collected by this event is {volume(story.collected(0, event.at).sum())}.")
+  }
+
+  lines
+    + ["The pot is at {degrees(sample.pot_temperature)}, and holds {contents(story, sample.left)}."]
+}
+
+fn drops(story: Story, sample: Sample) -> Text {
+  "The drops are {mixture(story, sample.drop_shares())}."
+}
+
+fn outcome(story: Story, stretch: Stretch) -> Text {
+  collected = contents(story, story.collected(stretch.first, stretch.last))
+  "This lasts until {duration(story.samples[stretch.last].time)}, and yields {collected}."
+}
+
+// This gives a feel for whether a rise comes early or late in its stretch.
+fn halfway(story: Story, stretch: Stretch) -> Text {
+  start = story.samples[stretch.first].thermometer
+  distance = story.samples[stretch.last].thermometer - start
+  passing = story.samples[stretch.first..=stretch.last].first_where(
+    sample => 2 * (sample.thermometer - start).abs() >= distance.abs()
+  ) else panic("the last sample is past halfway")
+  "The thermometer passes the halfway mark, {degrees(start + distance / 2)}, at {duration(passing.time)}."
+}
+
+// Follows the vapor up from the pot.
+fn stage_by_stage(story: Story, sample: Sample) -> List<Text> {
+  var lines = List<Text>()
+  for index, level in still.levels(story.setup, sample).reversed() {
+    place = if index + 1 == story.setup.stages {
+      ", at the top,"
+    } else if index == 0 {
+      ", just above the pot,"
+    } else {
+      ""
+    }
+
+    temperature = degrees(still.temperature(level.celsius))
+    lines.push(
+      "Stage {index + 1}{place} is at {temperature}. Its liquid is {mixture(story, level.shares)}."
+    )
+  }
+
+  lines
 }
 
 fn journey(story: Story, stretch: Stretch) -> Text {
@@ -76,6 +183,13 @@ fn range(story: Story, stretch: Stretch) -> Text {
 fn length(story: Story, stretch: Stretch) -> Text {
   start = units.to_second(story.samples[stretch.first].time)
   duration(units.to_second(story.samples[stretch.last].time) - start)
+}
+
+// Takes the volume of each liquid.
+fn contents(story: Story, amounts: [Volume]) -> Text {
+  total = amounts.sum()
+  if total == 0 { return "nothing" }
+  "{volume(total)}, which is {mixture(story, amounts.map(amount => F64(amount) / F64(total)))}"
 }
 
 // Names the main liquid first, and leaves out any other that would round to nothing.

@@ -13,25 +13,28 @@ fn expect_speakable(line: Str) {
   expect line.bytes.all(byte => byte.is_letter() or byte.is_digit() or " .,".has(byte))
   words = line.words().map(word => word.trim_chars(ascii_set(".,")))
   for at, word in words {
-    if not word[0].is_digit() or words[at - 1].lower_ascii() is "event" | "liquid" { continue }
+    if not word[0].is_digit() or words[at - 1].lower_ascii() is "event" | "liquid" | "stage" {
+      continue
+    }
+
     unit = words[at + 1].trim_suffix("s")
     if unit is "to" | "and" {
       expect words[at + 2..].first_items(3).any(later => later.starts_with("degree"))
     } else {
       expect unit is "degree" | "percent" | "milliliter" | "microliter" | "hour" | "minute"
-        | "second" | "event"
+        | "second" | "kilopascal" | "watt" | "stage" | "event"
     }
   }
 }
 
 test "every line can be spoken" (experiment: Experiment) {
-  for line in tell(story_of(experiment.setup())) { expect_speakable(line) }
+  for line in tell(story_of(experiment.setup()), :stages) { expect_speakable(line) }
 }
 
 test "a single liquid has one plateau at one temperature" {
   var setup = samples.benzene_toluene()
   setup.liquids.truncate(1)
-  expect tell(story_of(setup))[2..] == [
+  expect tell(story_of(setup), :short)[2..] == [
     "Event 1 comes at the start. The first drop falls at 80.1 degrees Celsius. It is more than 99.9 percent benzene.",
     "Event 2 comes at the start. A plateau begins. The thermometer stays at 80.1 degrees Celsius for 22 minutes 42 seconds.",
     "Event 3 comes at 22 minutes 42 seconds. The heat is turned off at 80.1 degrees Celsius, with 2 milliliters left in the pot.",
@@ -39,7 +42,7 @@ test "a single liquid has one plateau at one temperature" {
 }
 
 test "a run that's too quick for a plateau says so" {
-  lines = tell(story_of(Setup { ..samples.benzene_toluene(), watts: 1000.0 }))
+  lines = tell(story_of(Setup { ..samples.benzene_toluene(), watts: 1000.0 }), :short)
   expect lines[2]
     == "The thermometer never stays within a band of 1 degree Celsius for 2 minutes, so there is no plateau."
   expect not lines.any(line => line.contains("A plateau begins"))
@@ -49,4 +52,34 @@ test "a fall is told as one" {
   event = Event { at: 0, kind: :fall(Stretch { first: 0, last: 1 }) }
   expect what_happens(story_of(samples.benzene_toluene()), event)
     .starts_with("A fall begins. The thermometer sinks from 80.2 to ")
+}
+
+// Whether `longer` is `shorter` with lines added.
+fn only_adds(shorter: [Text], longer: [Text]) -> Bool {
+  var matched = 0
+  for line in longer {
+    if matched < shorter.size and line == shorter[matched] { matched += 1 }
+  }
+
+  matched == shorter.size
+}
+
+test "every level tells the same events, numbered in the order of time" (experiment: Experiment) {
+  story = story_of(experiment.setup())
+  levels = Detail.all.map(detail => tell(story, detail))
+  expect only_adds(levels[0], levels[1]) and only_adds(levels[1], levels[2])
+  expect story.events.map(event => story.samples[event.at].time).is_sorted()
+  for lines in levels {
+    headlines = lines.filter(line => line.starts_with("Event "))
+    expect headlines.size == story.events.size
+    for index, line in headlines { expect line.starts_with("Event {index + 1} comes ") }
+  }
+}
+
+test "the events told one at a time make up the account" {
+  story = story_of(samples.three_alkanes())
+  detail = each(Detail.all)
+  var lines = introduction(story, detail)
+  for index in 0..story.events.size { lines.append(tell_event(story, detail, index)) }
+  expect lines == tell(story, detail)
 }

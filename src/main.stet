@@ -8,25 +8,16 @@ import ./account
 import ./options { Options }
 import ./setup
 import ./still
-import ./story { Story }
+import ./story { NoSuchEvent, Story }
 import ./vapor
 
 // Each failure holds its message, and has its own exit code.
 type Failure = not_simulated(Text) | bad_input(Text) | output_lost(Text)
 
-fn simulate_file(chosen: Options) -> Story {
-  source = io.read(chosen.setup.path()) catch e {
-    fail Failure.bad_input("The setup file can't be read: {e.unquoted()}.")
-  }
-
-  Story.new(setup.read(source), chosen.steadiness(), chosen.purity) catch e {
-    fail match e {
-      setup.Refused(refused) => Failure.bad_input(refused.reason)
-      still.Endless(_) => Failure.not_simulated("This distillation would take thousands of years.")
-      vapor.Unsettled(_) =>
-        Failure.not_simulated("The equations for this setup could not be solved.")
-    }
-  }
+fn narrate(chosen: Options) -> List<Text> {
+  story = Story.new(setup.read(io.read(chosen.setup.path())), chosen.steadiness(), chosen.purity)
+  number = chosen.event else return account.tell(story, chosen.detail)
+  account.tell_event(story, chosen.detail, story.event_index(number))
 }
 
 fn print(lines: [Text]) {
@@ -43,7 +34,20 @@ fn run() {
     fail Failure.bad_input("The command has a mistake: {e}.")
   }
 
-  print(account.tell(simulate_file(chosen)))
+  lines = narrate(chosen) catch e {
+    fail match e {
+      io.Error(error) => Failure.bad_input("The setup file can't be read: {error.unquoted()}.")
+      setup.Refused(refused) => Failure.bad_input(refused.reason)
+      NoSuchEvent(missing) => Failure.bad_input(
+        "There is no event {missing.number}. The events are numbered from 1 to {missing.last}."
+      )
+      still.Endless(_) => Failure.not_simulated("This distillation would take thousands of years.")
+      vapor.Unsettled(_) =>
+        Failure.not_simulated("The equations for this setup could not be solved.")
+    }
+  }
+
+  print(lines)
 }
 
 fn main() -> u8 {

@@ -22,7 +22,18 @@ test "the band, the time and the purity are the student's choice" with scenarios
     expect run_command("simple").stdout.contains("A plateau begins.")
     expect run_command("simple --band 0.1 --hold 1m30s").stdout
       .contains("never stays within a band of 0.1 degrees Celsius for 1 minute 30 seconds")
-    expect run_command("simple --purity 61.5").stdout.contains("now less than 61.5 percent benzene")
+    expect run_command("simple --purity 61.5").stdout
+      .contains("benzene in the drops falls below 61.5 percent")
+  })
+}
+
+test "one event can be heard by itself, if there is one" with scenarios {
+  with_tool(() => {
+    expect run_command("simple --event 2 --detail full").stdout.starts_with("Event 2 comes ")
+    for number in [0, 4] {
+      expect run_command("simple --event {number}")
+        == refused(2, "There is no event {number}. The events are numbered from 1 to 3.")
+    }
   })
 }
 

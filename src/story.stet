@@ -3,6 +3,7 @@ import ./events { Event, Purity }
 import ./plateaus { Steadiness }
 import ./setup { Setup }
 import ./still { Sample }
+import ./units { Volume }
 
 pub type Story {
   pub readonly setup: Setup,
@@ -21,4 +22,19 @@ pub fn Story.new(
   samples = still.run(setup, steps_per_percent)
   found = events.find(samples, steadiness, purity)
   Story { setup, steadiness, purity, samples, events: found }
+}
+
+pub data NoSuchEvent { number: Int, last: Size }
+
+// Events are numbered from 1.
+pub fn Story.event_index(self, number: Int) -> Size {
+  if not (1 <= number <= @events.size) { fail NoSuchEvent { number, last: @events.size } }
+  number - 1
+}
+
+// The volume of each liquid that comes over from one sample's drop on, until another's.
+pub fn Story.collected(self, from: Size, until: Size) -> List<Volume> {
+  before = @samples[from].left
+  after = @samples[until].left
+  List.filled_by(before.size, liquid => before[liquid] - after[liquid])
 }

@@ -36,6 +36,11 @@ pub fn exactly(thousandths: Int, unit: Str) -> Text {
   "{number(thousandths)} {unit}{if thousandths.abs() == 1000 { "" } else { "s" }}"
 }
 
+// Repeats a positive number from the setup.
+pub fn as_given(amount: F64, unit: Str) -> Text {
+  "{amount.without_exponent()} {unit}{if amount == 1.0 { "" } else { "s" }}"
+}
+
 pub fn degrees(temperature: Temperature) -> Text {
   "{exactly(to_tenth(temperature), "degree")} Celsius"
 }

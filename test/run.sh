@@ -20,7 +20,7 @@ expect_text() {
 
 project=$(dirname "$0")/..
 
-expect_exit 0 "$PROGRAM" "$project/examples/benzene-toluene.json"
+expect_exit 0 "$PROGRAM" "$project/examples/benzene-toluene.json" --detail stages
 diff "$project/test/benzene-toluene.txt" out
 
 expect_exit 2 "$PROGRAM" missing
