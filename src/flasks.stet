@@ -1,0 +1,57 @@
+// Works out what the student's flask changes collect.
+import ./story { Story }
+import ./units { Temperature, Volume }
+
+// When to change flasks. A volume is the total in all the flasks so far.
+pub type Change =
+  | at_event(number: Int)
+  | at_temperature(Temperature)
+  | at_time(Duration)
+  | at_volume(Volume)
+
+// A flask gets the drop of the sample `from`, but not that of `until`.
+pub data Flask {
+  from: Size,
+  until: Size,
+  contents: List<Volume>,  // for each liquid
+  ended_by: Change?,       // none for the flask that's there when the heat is turned off
+}
+
+// `missed` has the changes whose moment never came.
+pub data Collection { flasks: List<Flask>, missed: List<Change> }
+
+// Makes the changes in the order that their moments come, whatever order they're given in.
+pub fn collect(story: Story, changes: [Change]) -> Collection {
+  var due = List<(Size, Change)>(), missed = List<Change>()
+  for change in changes {
+    if moment_of(story, change) is some(at) { due.push((at, change)) } else { missed.push(change) }
+  }
+
+  due.sort_by(((at, _)) => at)
+  var flasks = List<Flask>(), from: Size = 0
+  for (until, change) in due {
+    flasks.push(Flask { from, until, contents: story.collected(from, until), ended_by: change })
+    from = until
+  }
+
+  until = story.samples.size - 1
+  flasks.push(Flask { from, until, contents: story.collected(from, until), ended_by: none })
+  Collection { flasks, missed }
+}
+
+// The first sample at which a change is due. The thermometer and the clock are read as they're
+// spoken, so that a number from the account is always reached.
+fn moment_of(story: Story, change: Change) -> Size? {
+  samples = story.samples
+  match change {
+    :at_event(number) => story.events[story.event_index(number)].at
+    :at_temperature(mark) =>
+      samples.find_where(sample => units.to_tenth(sample.thermometer) >= mark)
+    :at_time(time) => samples.find_where(sample => units.to_second(sample.time) >= time)
+    :at_volume(volume) => {
+      // The solver may leave a round volume short, by far less than a millionth of the whole.
+      poured = samples[0].left.sum()
+      samples.find_where(sample => poured - sample.left.sum() + poured / 1_000_000 >= volume)
+    }
+  }
+}

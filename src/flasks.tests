@@ -1,0 +1,84 @@
+import ./plateaus { Steadiness }
+import ./samples { Experiment }
+import ./setup { Setup }
+import ./story { NoSuchEvent }
+import ./units { degree, milliliter }
+
+fn story_of(setup: Setup) -> Story {
+  Story.new(setup, Steadiness { band: degree, hold: 2m }, 95, steps_per_percent: 2)
+}
+
+fn Flask.share(self, liquid: Int) -> F64 { F64(@contents[liquid]) / F64(@contents.sum()) }
+
+test "with no change, one flask collects everything" {
+  collection = collect(story_of(samples.benzene_toluene()), [])
+  expect collection.flasks.size == 1 and collection.missed == []
+  expect units.volume(collection.flasks[0].contents.sum()) == "95 milliliters"
+}
+
+test "changes are made at the first drop that meets them, in the order of time" {
+  story = story_of(samples.benzene_toluene())
+  flasks = collect(story, [
+    :at_time(40m),
+    :at_temperature(90 * degree),
+    :at_volume(10 * milliliter),
+  ]).flasks
+  expect flasks.map(flask => flask.ended_by)
+    == [:at_volume(10 * milliliter), :at_temperature(90 * degree), :at_time(40m), none]
+  expect flasks[0].until == 20
+  expect story.samples[flasks[1].until - 1].thermometer
+    < 89_950
+    <= story.samples[flasks[1].until].thermometer
+  expect story.samples[flasks[2].until - 1].time
+    < 40m - 500ms
+    <= story.samples[flasks[2].until].time
+}
+
+test "the last numbers of the account are reached, and anything beyond them is missed" {
+  story = story_of(samples.benzene_toluene())
+  end = units.to_second(story.samples[story.samples.size - 1].time)
+  reached: List<Change> = [:at_temperature(110_600), :at_time(end), :at_volume(95 * milliliter)]
+  beyond: List<Change> = [
+    :at_temperature(110_700),
+    :at_time(end + 1s),
+    :at_volume(95_001 * units.microliter),
+  ]
+  collection = collect(story, reached + beyond)
+  expect collection.flasks.size == 4 and collection.missed == beyond
+}
+
+test "a change at the start, or at the moment of another, leaves a flask empty" {
+  changes: List<Change> = [:at_temperature(0), :at_event(4), :at_event(4)]
+  flasks = collect(story_of(samples.benzene_toluene()), changes).flasks
+  expect flasks.map(flask => flask.contents.sum() == 0) == [true, false, true, false]
+}
+
+test "a change at an event that doesn't exist is refused" {
+  expect collect(story_of(samples.benzene_toluene()), [:at_event(each(0, 9))]) fails NoSuchEvent {
+    last: 8,
+    ..,
+  }
+}
+
+test "changing at the changes of purity gives pure flasks, and loses nothing" (
+  experiment: Experiment,
+) {
+  story = story_of(experiment.setup())
+  var changes = List<Change>()
+  for index, event in story.events {
+    if event.kind is :turns_pure(_) | :turns_impure(_) { changes.push(:at_event(index + 1)) }
+  }
+
+  flasks = collect(story, changes).flasks
+  for flask in flasks {
+    some(:at_event(number)) = flask.ended_by else continue
+    if story.events[number - 1].kind is :turns_impure(liquid) {
+      expect flask.share(liquid) > 0.9499
+    }
+  }
+
+  left = story.samples[story.samples.size - 1].left
+  for at, liquid in story.setup.liquids {
+    expect flasks.sum(flask => Int(flask.contents[at])) + left[at] == liquid.volume
+  }
+}
