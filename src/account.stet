@@ -1,6 +1,7 @@
 // Tells a story in complete sentences. Each item of a result is a line, and a screen reader can
 // step from line to line.
 import ./events { Event }
+import ./flasks { Change, Collection, Flask }
 import ./plateaus { Stretch }
 import ./still { Sample }
 import ./story { Story }
@@ -164,6 +165,50 @@ fn stage_by_stage(story: Story, sample: Sample) -> List<Text> {
   }
 
   lines
+}
+
+pub fn tell_flasks(story: Story, detail: Detail, collection: Collection) -> List<Text> {
+  var lines = collection.missed.map(change => {
+    "The run ends before {condition(change)}, so that flask change is not made."
+  })
+
+  for index, flask in collection.flasks {
+    lines.append(tell_flask(story, detail, "Flask {index + 1}", flask))
+  }
+
+  lines + ["The pot is left with {contents(story, story.samples[story.samples.size - 1].left)}."]
+}
+
+fn tell_flask(story: Story, detail: Detail, name: Str, flask: Flask) -> List<Text> {
+  ending = match flask.ended_by {
+    some(:at_time(_)) => "is changed {when(story, flask.until)}"
+    some(change) => "is changed {when(story, flask.until)}, when {condition(change)}"
+    none => "stays until the heat is turned off"
+  }
+
+  var lines: List<Text> = ["{name} {ending}. It holds {contents(story, flask.contents)}."]
+  if detail is :short or flask.contents.sum() == 0 { return lines }
+
+  drops = Stretch { first: flask.from, last: flask.until - 1 }
+  var recovered = List<Text>()
+  for at, liquid in story.setup.liquids {
+    recovered.push(
+      "{percent(F64(flask.contents[at]) / F64(liquid.volume))} of all the {liquid.name}"
+    )
+  }
+
+  lines + ["Its drops came over {range(story, drops)}.", "It caught {listed(recovered)}."]
+}
+
+fn condition(change: Change) -> Text {
+  match change {
+    :at_event(number) => "event {number} comes"
+    :at_temperature(mark) => "the thermometer reaches {degrees(mark)}"
+    :at_time(time) => "the clock reaches {duration(time)}"
+    :at_volume(total) => {
+      "the total collected reaches {units.exactly(total / units.microliter, "milliliter")}"
+    }
+  }
 }
 
 fn journey(story: Story, stretch: Stretch) -> Text {

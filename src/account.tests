@@ -13,7 +13,8 @@ fn expect_speakable(line: Str) {
   expect line.bytes.all(byte => byte.is_letter() or byte.is_digit() or " .,".has(byte))
   words = line.words().map(word => word.trim_chars(ascii_set(".,")))
   for at, word in words {
-    if not word[0].is_digit() or words[at - 1].lower_ascii() is "event" | "liquid" | "stage" {
+    if not word[0].is_digit()
+        or words[at - 1].lower_ascii() is "event" | "liquid" | "stage" | "flask" {
       continue
     }
 
@@ -27,8 +28,15 @@ fn expect_speakable(line: Str) {
   }
 }
 
-test "every line can be spoken" (experiment: Experiment) {
-  for line in tell(story_of(experiment.setup()), :stages) { expect_speakable(line) }
+test "every line can be spoken" (experiment: Experiment, changes: List<Change>) {
+  story = story_of(experiment.setup())
+  possible = changes.filter(change => {
+    change is not :at_event(number) or 1 <= number <= story.events.size
+  })
+
+  for line in tell(story, :stages) + tell_flasks(story, :stages, flasks.collect(story, possible)) {
+    expect_speakable(line)
+  }
 }
 
 test "a single liquid has one plateau at one temperature" {

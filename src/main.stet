@@ -5,6 +5,7 @@ import cli
 import io
 import system
 import ./account
+import ./flasks
 import ./options { Options }
 import ./setup
 import ./still
@@ -16,8 +17,11 @@ type Failure = not_simulated(Text) | bad_input(Text) | output_lost(Text)
 
 fn narrate(chosen: Options) -> List<Text> {
   story = Story.new(setup.read(io.read(chosen.setup.path())), chosen.steadiness(), chosen.purity)
-  number = chosen.event else return account.tell(story, chosen.detail)
-  account.tell_event(story, chosen.detail, story.event_index(number))
+  changes = chosen.changes()
+  results = account.tell_flasks(story, chosen.detail, flasks.collect(story, changes))
+  number = chosen.event else return account.tell(story, chosen.detail) + results
+  passage = account.tell_event(story, chosen.detail, story.event_index(number))
+  if changes.is_empty() { passage } else { passage + results }
 }
 
 fn print(lines: [Text]) {

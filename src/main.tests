@@ -37,6 +37,34 @@ test "one event can be heard by itself, if there is one" with scenarios {
   })
 }
 
+test "flask changes add their results, and leave the events as they were" with scenarios {
+  with_tool(() => {
+    plain = run_command("simple").stdout.cut_text("Flask 1 stays").0.lines().map(line => "{line}")
+    changed = run_command(
+      "simple --change-at-milliliters 2.5 --change-at-degrees 200 --change-at-degrees -5 --change-at-time 5m --change-at-event 3"
+    ).stdout
+    expect changed.lines().map(line => "{line}")
+      == plain + [
+        "The run ends before the thermometer reaches 200 degrees Celsius, so that flask change is not made.",
+        "Flask 1 is changed at the start, when the thermometer reaches minus 5 degrees Celsius. It holds nothing.",
+        "Flask 2 is changed at 1 minute 26 seconds, when the total collected reaches 2.5 milliliters. It holds 2.5 milliliters, which is 62 percent benzene and 38 percent toluene.",
+        "Flask 3 is changed at 5 minutes. It holds 6.2 milliliters, which is 61 percent benzene and 39 percent toluene.",
+        "Flask 4 is changed at 5 minutes 45 seconds, when event 3 comes. It holds 1.3 milliliters, which is 60.1 percent benzene and 39.9 percent toluene.",
+        "Flask 5 stays until the heat is turned off. It holds nothing.",
+        "The pot is left with 90 milliliters, which is 62.3 percent toluene and 37.7 percent benzene.",
+      ]
+  })
+}
+
+test "one event is told without the flasks, unless there are changes" with scenarios {
+  with_tool(() => {
+    expect run_command("simple --event 3").stdout.lines().size == 1
+    expect run_command("simple --event 3 --change-at-time 1m").stdout.lines().size == 4
+    expect run_command("simple --change-at-event 4")
+      == refused(2, "There is no event 4. The events are numbered from 1 to 3.")
+  })
+}
+
 test "mistakes are refused, with nothing narrated" with scenarios {
   with_tool(() => {
     expect run_command("x")

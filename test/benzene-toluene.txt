@@ -101,3 +101,13 @@ Stage 5 is at 110.6 degrees Celsius. Its liquid is more than 99.9 percent toluen
 Stage 6 is at 110.6 degrees Celsius. Its liquid is more than 99.9 percent toluene.
 Stage 7 is at 110.6 degrees Celsius. Its liquid is more than 99.9 percent toluene.
 Stage 8, at the top, is at 110.6 degrees Celsius. Its liquid is more than 99.9 percent toluene.
+Flask 1 is changed at 17 minutes 56 seconds, when event 4 comes. It holds 28.9 milliliters, which is 99.2 percent benzene and 0.8 percent toluene.
+Its drops came over between 80.2 and 82.2 degrees Celsius.
+It caught 71.8 percent of all the benzene and 0.4 percent of all the toluene.
+Flask 2 is changed at 34 minutes 16 seconds, when event 6 comes. It holds 28.2 milliliters, which is 61 percent toluene and 39 percent benzene.
+Its drops came over between 82.2 and 109.4 degrees Celsius.
+It caught 27.5 percent of all the benzene and 28.7 percent of all the toluene.
+Flask 3 stays until the heat is turned off. It holds 37.8 milliliters, which is 99.3 percent toluene and 0.7 percent benzene.
+Its drops came over between 109.4 and 110.6 degrees Celsius.
+It caught 0.7 percent of all the benzene and 62.6 percent of all the toluene.
+The pot is left with 5 milliliters, which is more than 99.9 percent toluene.

@@ -20,7 +20,8 @@ expect_text() {
 
 project=$(dirname "$0")/..
 
-expect_exit 0 "$PROGRAM" "$project/examples/benzene-toluene.json" --detail stages
+expect_exit 0 "$PROGRAM" "$project/examples/benzene-toluene.json" --detail stages \
+  --change-at-event 4 --change-at-event 6
 diff "$project/test/benzene-toluene.txt" out
 
 expect_exit 2 "$PROGRAM" missing
