@@ -20,9 +20,27 @@ pub type Kind =
 pub type Purity = Tenths where 50 < it < 100, "has to be above 50 and below 100"
 pub type Tenths = Decimal(1)
 
+// Whether an event that announces a plateau is right to, by the thermometer and the clock.
+pub spec fn is_justified(event: Event, samples: [Sample], steadiness: Steadiness) -> Bool {
+  if event.kind is :plateau(stretch) {
+    event.at == stretch.first
+      and stretch.first <= stretch.last < samples.size
+      and samples[stretch.last].time - samples[stretch.first].time >= steadiness.hold
+      and every one in stretch.first..=stretch.last {
+        every other in stretch.first..=stretch.last {
+          samples[one].thermometer - samples[other].thermometer <= steadiness.band
+        }
+      }
+  } else {
+    true
+  }
+}
+
 // Events at the same moment are told with the drops first, and then what the thermometer does next.
 pub fn find(samples: [Sample], steadiness: Steadiness, purity: Purity) -> List<Event> {
   require samples.size > 0
+  claim every event in result { is_justified(event, samples, steadiness) }
+  claim every index in 1..result.size { result[index - 1].at <= result[index].at }
 
   var events: List<Event> = [Event { at: 0, kind: :start }]
   events.append(purity_events(samples, purity))
@@ -33,6 +51,12 @@ pub fn find(samples: [Sample], steadiness: Steadiness, purity: Purity) -> List<E
 }
 
 fn thermometer_events(readings: [Reading], steadiness: Steadiness) -> List<Event> {
+  claim every event in result {
+    if event.kind is :plateau(stretch) {
+      event.at == stretch.first and plateaus.is_plateau(readings, stretch, steadiness)
+    }
+  }
+
   var events = List<Event>(), since: Size = 0
   for plateau in plateaus.find(readings, steadiness) {
     events.extend(
@@ -53,6 +77,8 @@ fn movement(readings: [Reading], gap: Stretch, band: Int) -> List<Event> {
 }
 
 fn purity_events(samples: [Sample], purity: Purity) -> List<Event> {
+  claim every event in result { event.kind is not :plateau(_) }
+
   var events = List<Event>()
   var leader = main_liquid(samples[0]), pure = pure_liquid(samples[0], purity)
   for at, sample in samples {

@@ -12,6 +12,10 @@ pub type Story {
   pub readonly samples: List<Sample>,
   pub readonly events: List<Event>,
 }
+  // A plateau is announced only if the thermometer stayed within the band for long enough.
+  claim every event in @events { events.is_justified(event, @samples, @steadiness) }
+  // Events are in the order that they happen.
+  claim every index in 1..@events.size { @events[index - 1].at <= @events[index].at }
 
 pub fn Story.new(
   take setup: Setup,
