@@ -78,6 +78,8 @@ fn steady_rule(story: Story) -> Text {
 }
 
 fn headline(story: Story, index: Size) -> Text {
+  claim result.starts_with("Event {index + 1} comes ")
+
   event = story.events[index]
   "Event {index + 1} comes {when(story, event.at)}. {what_happens(story, event)}"
 }

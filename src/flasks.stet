@@ -20,8 +20,22 @@ pub data Flask {
 // `missed` has the changes whose moment never came.
 pub data Collection { flasks: List<Flask>, missed: List<Change> }
 
+spec fn caught(flasks: [Flask], liquid: Int) -> Int {
+  flasks.sum(flask => flask.contents.get(liquid) else 0)
+}
+
 // Makes the changes in the order that their moments come, whatever order they're given in.
 pub fn collect(story: Story, changes: [Change]) -> Collection {
+  // The flasks and the pot together hold just what was poured in, of each liquid.
+  claim if succeeds {
+    every at, liquid in story.setup.liquids {
+      caught(result.flasks, at) + story.samples[story.samples.size - 1].left[at] == liquid.volume
+    }
+  }
+
+  // Each change either starts a new flask or is reported as missed.
+  claim if succeeds { result.flasks.size - 1 + result.missed.size == changes.size }
+
   var due = List<(Size, Change)>(), missed = List<Change>()
   for change in changes {
     if moment_of(story, change) is some(at) { due.push((at, change)) } else { missed.push(change) }
@@ -30,6 +44,11 @@ pub fn collect(story: Story, changes: [Change]) -> Collection {
   due.sort_by(((at, _)) => at)
   var flasks = List<Flask>(), from: Size = 0
   for (until, change) in due {
+    invariant from < story.samples.size
+    invariant every at, liquid in story.setup.liquids {
+      caught(flasks, at) + story.samples[from].left[at] == liquid.volume
+    }
+
     flasks.push(Flask { from, until, contents: story.collected(from, until), ended_by: change })
     from = until
   }

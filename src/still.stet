@@ -23,9 +23,20 @@ pub const default_steps_per_percent = 100
 pub fn Sample.reading(self) -> Reading { Reading { time: @time, temperature: @thermometer } }
 pub fn Sample.drop_shares(self) -> List<F64> { @log_drop.map(log => log.exp()) }
 
+// Whether there's a first sample, whose pot holds just what the tutor poured in.
+pub spec fn starts_full(samples: [Sample], setup: Setup) -> Bool {
+  samples.size > 0
+    and samples[0].left.size == setup.liquids.size
+    and every at, liquid in setup.liquids { samples[0].left[at] == liquid.volume }
+}
+
 // The first sample is the first drop. The last one's drop is never collected.
 pub fn run(setup: Setup, steps_per_percent: Int = default_steps_per_percent) -> List<Sample> {
   require steps_per_percent >= 2
+  claim if succeeds { starts_full(result, setup) }
+  claim if succeeds {
+    every sample in result { sample.left.size == setup.liquids.size }
+  }
 
   // The stock has fractions of a picoliter, so that rounding can't build up from step to step.
   var stock = setup.liquids.map(liquid => F64(liquid.volume))

@@ -16,6 +16,8 @@ pub type Story {
   claim every event in @events { events.is_justified(event, @samples, @steadiness) }
   // Events are in the order that they happen.
   claim every index in 1..@events.size { @events[index - 1].at <= @events[index].at }
+  claim still.starts_full(@samples, @setup)
+  claim every sample in @samples { sample.left.size == @setup.liquids.size }
 
 pub fn Story.new(
   take setup: Setup,
