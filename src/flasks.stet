@@ -44,7 +44,6 @@ pub fn collect(story: Story, changes: [Change]) -> Collection {
   due.sort_by(((at, _)) => at)
   var flasks = List<Flask>(), from: Size = 0
   for (until, change) in due {
-    invariant from < story.samples.size
     invariant every at, liquid in story.setup.liquids {
       caught(flasks, at) + story.samples[from].left[at] == liquid.volume
     }

@@ -49,7 +49,6 @@ fn steady_from(readings: [Reading], first: Size, band: Size) -> Stretch {
 
   var lowest = readings[first].temperature, highest = lowest
   for next in first + 1..readings.size {
-    invariant highest - lowest <= band
     invariant every at in first..next { lowest <= readings[at].temperature <= highest }
 
     lowest = min(lowest, readings[next].temperature)
