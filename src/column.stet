@@ -4,6 +4,8 @@ import ./newton
 import ./setup { Liquid, Setup }
 import ./vapor { Curve, Dew, log_add, log_shares, log_sum }
 
+const rounds_per_stage = 2000
+
 // A column for just the liquids that are still in the pot.
 pub type Column {
   curves: List<Curve>,
@@ -81,7 +83,10 @@ pub fn Column.levels(self, log_drop: [F64]) -> List<Level> {
 pub fn Column.separate(self, log_stock: [F64], drop_share: F64, guess: [F64]) -> Separation {
   require 0.0 < drop_share < 1.0
 
-  log_drop = log_shares(newton.solve(guess, trial => {
+  // As a liquid runs out, the next one climbs the whole column in a single step, and the solver may
+  // have to follow it there stage by stage.
+  max_rounds = rounds_per_stage.saturating_mul(@stages.saturating_add(1))
+  log_drop = log_shares(newton.solve(guess, max_rounds, trial => {
     // Adding the total makes the solution's shares add up to one, which nothing else would.
     total = log_sum(trial)
     needed = @stock_needed(log_shares(trial), @descend(trial, _ => {}), drop_share)

@@ -2,7 +2,6 @@
 import ./vapor { Unsettled }
 
 const tolerance = 1e-8
-const max_rounds = 2000
 const nudge = 1e-6  // for measuring slopes
 
 // Finds the unknowns at which every error is zero. Each error should grow with its own unknown, at
@@ -13,6 +12,7 @@ const nudge = 1e-6  // for measuring slopes
 // progress, so that they cross the flat, and grows when one overshoots.
 pub fn solve(
   take guess: List<F64>,
+  max_rounds: Int,
   errors_at: fn([F64]) -> List<F64> fails Unsettled,
 ) -> List<F64> {
   var errors = errors_at(guess), slopes = List<List<F64>>()

@@ -53,6 +53,23 @@ test "a mixture settles even if the solver's errors have to grow on the way" {
   expect run(Experiment { mixture, stages: 27, reflux: :little }.setup(), 2).size == 191
 }
 
+test "boiling points that are far apart settle in a tall column with little returned" {
+  set_time_limit(120s)
+  source = """
+    \{"stages": 40, "watts": 50, "returned_percent": 0.567, "leave_percent": 60,
+    "antoine_units": "mmhg_celsius", "liquids": [
+      \{"name": "a", "milliliters": 69.56, "grams_per_milliliter": 1.29, "grams_per_mole": 78.07,
+        "antoine": \{"a": 8.0403, "b": 4188.32, "c": 199.13}},
+      \{"name": "b", "milliliters": 93.1, "grams_per_milliliter": 0.912, "grams_per_mole": 35.93,
+        "antoine": \{"a": 7.4693, "b": 2447.07, "c": 187.95}},
+      \{"name": "c", "milliliters": 86.56, "grams_per_milliliter": 1.489, "grams_per_mole": 180.56,
+        "antoine": \{"a": 7.1255, "b": 606.07, "c": 187.79}},
+      \{"name": "d", "milliliters": 7.34, "grams_per_milliliter": 1.144, "grams_per_mole": 78.84,
+        "antoine": \{"a": 7.272, "b": 3595.98, "c": 177.12}}]}
+    """
+  expect run(setup.read(source)).size == 4001
+}
+
 test "a liquid that has boiled away is in no stage" {
   setup = Setup { ..samples.three_alkanes(), returned_percent: 99.0 }
   taken = run(setup, 2)
