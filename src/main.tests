@@ -96,3 +96,82 @@ test "a reader that goes away ends the tool with 141" with scenarios {
     expect process.wait_for_exit(1m) == 141
   })
 }
+
+// Classroom setups, for the tests below of where plateaus are told.
+const aromatics = """
+  \{"stages": 2, "watts": 15, "returned_percent": 90, "antoine_units": "mmhg_celsius", "liquids": [
+    \{"name": "benzene", "milliliters": 50, "grams_per_milliliter": 0.876, "grams_per_mole": 78.11,
+      "antoine": \{"a": 6.90565, "b": 1211.033, "c": 220.79}},
+    \{"name": "toluene", "milliliters": 40, "grams_per_milliliter": 0.867, "grams_per_mole": 92.14,
+      "antoine": \{"a": 6.95464, "b": 1344.8, "c": 219.482}},
+    \{"name": "xylene", "milliliters": 60, "grams_per_milliliter": 0.861, "grams_per_mole": 106.17,
+      "antoine": \{"a": 6.99052, "b": 1453.43, "c": 215.307}}]}
+  """
+
+const no_column = """
+  \{"stages": 0, "watts": 10, "returned_percent": 0, "antoine_units": "mmhg_celsius", "liquids": [
+    \{"name": "cyclohexane", "milliliters": 15, "grams_per_milliliter": 0.779,
+      "grams_per_mole": 84.16, "antoine": \{"a": 6.8413, "b": 1201.53, "c": 222.65}},
+    \{"name": "toluene", "milliliters": 15, "grams_per_milliliter": 0.867,
+      "grams_per_mole": 92.14, "antoine": \{"a": 6.95464, "b": 1344.8, "c": 219.482}}]}
+  """
+
+const solvents = """
+  \{"stages": 2, "watts": 10, "returned_percent": 75, "kilopascals": 84,
+  "antoine_units": "mmhg_celsius", "liquids": [
+    \{"name": "acetone", "milliliters": 54, "grams_per_milliliter": 0.791,
+      "grams_per_mole": 58.08, "antoine": \{"a": 7.11714, "b": 1210.595, "c": 229.664}},
+    \{"name": "ethyl acetate", "milliliters": 34, "grams_per_milliliter": 0.902,
+      "grams_per_mole": 88.11, "antoine": \{"a": 7.10179, "b": 1244.95, "c": 217.88}},
+    \{"name": "octane", "milliliters": 8, "grams_per_milliliter": 0.703,
+      "grams_per_mole": 114.23, "antoine": \{"a": 6.91868, "b": 1351.99, "c": 209.155}}]}
+  """
+
+fn expect_told(setup: [u8], options: Str, lines: [Str]) {
+  files: [(Str, [u8])] = [("setup", setup)]
+  scenarios.run(main, autostart: false, files: files, () => {
+    expect run_command("setup {options}")
+      == CommandResult { exit_code: 0, stdout: lines.join("\n") + "\n" }
+  })
+}
+
+test "a narrow band and a short hold don't turn a rise into a staircase" with scenarios {
+  set_time_limit(120s)
+  expect_told(samples.benzene_toluene_file, "--band 0.5 --hold 10s --event 5", [
+    "Event 5 comes at 23 minutes 42 seconds. The main liquid in the drops becomes toluene, at 97.5 degrees Celsius.",
+  ])
+  expect_told(samples.benzene_toluene_file, "--band 0.2 --hold 10s --event 8", [
+    "Event 8 comes at 54 minutes 56 seconds. The heat is turned off at 110.6 degrees Celsius, with 5 milliliters left in the pot.",
+  ])
+  expect_told(samples.three_alkanes_file, "--hold 10s --event 13", [
+    "Event 13 comes at 45 minutes 44 seconds. The heat is turned off at 125.7 degrees Celsius, with 6 milliliters left in the pot.",
+  ])
+}
+
+test "a slow climb has no plateau where it never pauses" with scenarios {
+  expect_told(aromatics, "--event 10", [
+    "Event 10 comes at 8 hours 57 minutes 4 seconds. The heat is turned off at 138.4 degrees Celsius, with 7.5 milliliters left in the pot.",
+  ])
+}
+
+test "an opening plateau begins at the start" with scenarios {
+  set_time_limit(120s)
+  expect_told(no_column, "--event 2 --change-at-event 2", [
+    "Event 2 comes at the start. A plateau begins. The thermometer stays between 92.9 and 93.9 degrees Celsius for 2 minutes 16 seconds.",
+    "Flask 1 is changed at the start, when event 2 comes. It holds nothing.",
+    "Flask 2 stays until the heat is turned off. It holds 28.5 milliliters, which is 52.4 percent cyclohexane and 47.6 percent toluene.",
+    "The pot is left with 1.5 milliliters, which is 95.8 percent toluene and 4.2 percent cyclohexane.",
+  ])
+  expect_told(aromatics, "--event 1 --change-at-event 2", [
+    "Event 1 comes at the start. The first drop falls at 83.3 degrees Celsius. It is 93.6 percent benzene, 5.7 percent toluene and 0.7 percent xylene.",
+    "Flask 1 is changed at the start, when event 2 comes. It holds nothing.",
+    "Flask 2 stays until the heat is turned off. It holds 142.5 milliliters, which is 36.8 percent xylene, 35.1 percent benzene and 28.1 percent toluene.",
+    "The pot is left with 7.5 milliliters, which is more than 99.9 percent xylene.",
+  ])
+}
+
+test "a middle liquid's short plateau is one of the events" with scenarios {
+  expect_told(solvents, "--band 0.5 --event 11", [
+    "Event 11 comes at 3 hours 58 minutes 28 seconds. The heat is turned off at 118.9 degrees Celsius, with 4.8 milliliters left in the pot.",
+  ])
+}
