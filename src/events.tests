@@ -1,3 +1,4 @@
+import math { tau }
 import ./samples
 import ./setup { Setup }
 import ./units
@@ -71,4 +72,81 @@ test "liquids that boil alike don't flicker, at a tie or at the limit of purity"
 test "three liquids in a good column give three plateaus" {
   taken = still.run(Setup { ..samples.three_alkanes(), returned_percent: 95.0 }, 2)
   expect find(taken, usual, 95).count(event => event.kind is :plateau(_)) == 3
+}
+
+fn plateaus_in(taken: [Sample], steadiness: Steadiness) -> List<Stretch> {
+  find(taken, steadiness, 95).filter_map(event => {
+    :plateau(stretch) = event.kind else return none
+    stretch
+  })
+}
+
+// A made-up climb whose pace comes in smooth waves. Each wave rises by 100 bands, and is counted in
+// eighths. It's slowest at 0, gathers speed until 4, and slows again until 8.
+data Climb { from: Eighth, eighths: Eighths, steps: StepsPerEighth, swell: Swell, band: BandTenths }
+
+type Eighth = Int where 0 <= it <= 7
+type Eighths = Int where 1 <= it <= 18
+type StepsPerEighth = Int where 30 <= it <= 150
+type BandTenths = Int where 1 <= it <= 20
+
+// How far the pace strays from its average.
+table Swell | share: F64 {
+  strong    | 0.9
+  mild      | 0.1
+  faint     | 0.0005
+}
+
+fn Climb.samples(self) -> List<Sample> {
+  List.filled_by(@eighths * @steps + 1, at => {
+    // As in a real run, the steps take unequal times.
+    evenly = (F64(@from) + F64(at) / F64(@steps)) / 8.0
+    waves = evenly + 0.1 * (8.0 * tau * evenly).sin() / (8.0 * tau)
+    celsius = 60.0 + 10.0 * F64(@band) * (waves - @swell.share * (tau * waves).sin() / tau)
+    seconds = 2000.0 * (waves - F64(@from) / 8.0)
+    Sample {
+      time: Duration.from_float_seconds(seconds) else panic("it's under two hours"),
+      thermometer: still.temperature(celsius),
+      pot_temperature: still.temperature(celsius),
+      left: [1],
+      log_drop: [0.0],
+    }
+  })
+}
+
+// The samples at which the climb is slower than on either side, as far as it goes.
+fn Climb.pauses(self) -> List<Int> {
+  var pauses = List<Int>()
+  for passed in 0..=@eighths {
+    eighth = (@from + passed) % 8
+    was_slowing = passed == 0 or eighth == 0 or eighth > 4
+    will_gather = passed == @eighths or eighth < 4
+    if was_slowing and will_gather { pauses.push(passed * @steps) }
+  }
+
+  pauses
+}
+
+test "a smooth climb has a plateau around each pause, and nowhere else" (climb: Climb) {
+  told = plateaus_in(climb.samples(), Steadiness { band: climb.band * 100, hold: 1s })
+  pauses = climb.pauses()
+  expect told.size == pauses.size
+  for index, pause in pauses { expect told[index].first <= pause <= told[index].last }
+}
+
+type Milliliters = Int where 1 <= it <= 200
+
+// With no middle liquid, the climb gathers speed and then slows, or does just one of the two.
+test "two liquids have no plateau but an opening and a closing one" (
+  benzene: Milliliters,
+  stages: samples.FewStages,
+  reflux: samples.Reflux,
+  band: BandTenths,
+) {
+  var setup = Setup { ..samples.benzene_toluene(), stages, returned_percent: reflux.percent }
+  setup.liquids[0].volume = benzene * units.milliliter
+  taken = still.run(setup, 4)
+  for plateau in plateaus_in(taken, Steadiness { band: band * 100, hold: 1s }) {
+    expect plateau.first == 0 or plateau.last == taken.size - 1
+  }
 }
