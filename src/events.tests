@@ -1,4 +1,5 @@
 import math { tau }
+import ./plateaus { Point }
 import ./samples
 import ./setup { Setup }
 import ./units
@@ -13,6 +14,7 @@ fn events_of(rows: [(Int, F64)]) -> List<(Int, Kind)> {
     Sample {
       time: 1m * at,
       thermometer: degrees * 1000,
+      exact: Point { seconds: 60.0 * F64(at), celsius: F64(degrees) },
       pot_temperature: degrees * 1000,
       left: [1, 1],
       log_drop: [(percent / 100.0).ln(), (1.0 - percent / 100.0).ln()],
@@ -107,6 +109,7 @@ fn Climb.samples(self) -> List<Sample> {
     Sample {
       time: Duration.from_float_seconds(seconds) else panic("it's under two hours"),
       thermometer: still.temperature(celsius),
+      exact: Point { seconds, celsius },
       pot_temperature: still.temperature(celsius),
       left: [1],
       log_drop: [0.0],

@@ -1,7 +1,11 @@
 // Finds where the thermometer holds steady.
-import ./units { Temperature }
+import ./units { Temperature, degree }
 
-pub data Reading { time: Duration, temperature: Temperature }
+// The clock and the thermometer as they're read, and the point that those were rounded from.
+pub data Reading { time: Duration, temperature: Temperature, exact: Point }
+
+// A point on the thermometer's smooth curve, which is taken to run straight from one to the next.
+pub data Point { seconds: F64, celsius: F64 }
 
 // What counts as steady. The band is the most that any two readings may differ by.
 pub data Steadiness { band: Size, hold: Duration }
@@ -22,9 +26,16 @@ pub spec fn is_plateau(readings: [Reading], stretch: Stretch, steadiness: Steadi
     and readings[stretch.last].time - readings[stretch.first].time >= steadiness.hold
 }
 
-// A slow climb has a steady stretch starting at every reading, and announcing them one after
-// another would be a staircase that isn't there. So a stretch is only chosen if it lasts longer
-// than every steady stretch that overlaps it, and the earlier one wins a tie.
+// A part of the smooth curve that stays within the band. It may end between two readings, so it can
+// last longer than the stretch of readings that it holds.
+data Steady { stretch: Stretch, seconds: F64 }
+
+// A slow climb is steady for a while from every reading, and announcing those parts one after
+// another would be a staircase that isn't there. So one is only chosen if it's steadier than just
+// before and just after it, and outlasts every one that overlaps it.
+//
+// They're compared on the smooth curve. Neighbors differ by far less than a step, or than the
+// rounding of a reading, so by the readings alone some would win by luck.
 pub fn find(readings: [Reading], steadiness: Steadiness) -> List<Stretch> {
   claim every stretch in result { is_plateau(readings, stretch, steadiness) }
 
@@ -35,37 +46,75 @@ pub fn find(readings: [Reading], steadiness: Steadiness) -> List<Stretch> {
     }
   }
 
-  stretches = List.filled_by(readings.size, first => steady_from(readings, first, steadiness.band))
-  stretches.filter(stretch => {
-    length(readings, stretch) >= steadiness.hold
-      and not stretches.any(other => outlasts(readings, other, stretch))
+  band = F64(steadiness.band) / F64(degree)
+  starting = List.filled_by(readings.size, at => follow(readings, at, :forward, band))
+  ending = List.filled_by(readings.size, at => follow(readings, at, :backward, band))
+  rivals = starting + ending
+  chosen = rivals.filter(steady => {
+    steady.seconds > ending[steady.stretch.first].seconds
+      and steady.seconds > starting[steady.stretch.last].seconds
+      and not rivals.any(rival => outlasts(rival, steady))
+      and holds(readings, steady.stretch, steadiness)
   })
+
+  // A part with a reading at each end is found from both.
+  var stretches = chosen.map(steady => steady.stretch).sorted_by(stretch => stretch.first)
+  stretches.dedup()
+  stretches
 }
 
-// The longest stretch that starts at `first` and stays within the band.
-fn steady_from(readings: [Reading], first: Size, band: Size) -> Stretch {
-  require first < readings.size
-  claim result.first == first and stays_within(readings, first, result.last, band)
+table Direction | step: Int {
+  forward       | 1
+  backward      | -1
+}
 
-  var lowest = readings[first].temperature, highest = lowest
-  for next in first + 1..readings.size {
-    invariant every at in first..next { lowest <= readings[at].temperature <= highest }
+// Follows the curve from a reading, until it leaves the band or the run ends.
+fn follow(readings: [Reading], from: Size, direction: Direction, band: F64) -> Steady {
+  start = readings[from].exact
+  var at = from, lowest = start.celsius, highest = lowest
+  var until = start.seconds
+  while readings.get(at + direction.step) is some(reading) {
+    next = reading.exact
+    if next.celsius > lowest + band or next.celsius < highest - band {
+      edge = if next.celsius > highest { lowest + band } else { highest - band }
+      until = crossing(readings[at].exact, next, edge)
+      break
+    }
 
-    lowest = min(lowest, readings[next].temperature)
-    highest = max(highest, readings[next].temperature)
-    if highest - lowest > band { return Stretch { first, last: next - 1 } }
+    if next.celsius < lowest { lowest = next.celsius }
+    if next.celsius > highest { highest = next.celsius }
+    until = next.seconds
+    at += direction.step
   }
 
-  Stretch { first, last: readings.size - 1 }
+  Steady {
+    stretch: Stretch { first: min(from, at), last: max(from, at) },
+    seconds: (until - start.seconds).abs(),
+  }
 }
 
-fn length(readings: [Reading], stretch: Stretch) -> Duration {
-  readings[stretch.last].time - readings[stretch.first].time
+// When the curve passes a temperature on its way from one point to another.
+fn crossing(from: Point, to: Point, celsius: F64) -> F64 {
+  from.seconds
+    + (to.seconds - from.seconds) * (celsius - from.celsius) / (to.celsius - from.celsius)
 }
 
-fn outlasts(readings: [Reading], rival: Stretch, stretch: Stretch) -> Bool {
-  if rival.last < stretch.first or stretch.last < rival.first { return false }
-  rival_length = length(readings, rival)
-  own_length = length(readings, stretch)
-  rival_length > own_length or (rival_length == own_length and rival.first < stretch.first)
+// A tie goes to the one that starts earlier, and then to the one with more readings.
+fn outlasts(rival: Steady, steady: Steady) -> Bool {
+  theirs = rival.stretch
+  own = steady.stretch
+  if theirs.last < own.first or own.last < theirs.first { return false }
+  if rival.seconds != steady.seconds { return rival.seconds > steady.seconds }
+  theirs.first < own.first or (theirs.first == own.first and theirs.last > own.last)
+}
+
+// The student is told the readings, so they have to keep to the band and the time by themselves.
+fn holds(readings: [Reading], stretch: Stretch, steadiness: Steadiness) -> Bool {
+  claim result == is_plateau(readings, stretch, steadiness)
+
+  temperatures = readings[stretch.first..=stretch.last].map(reading => reading.temperature)
+  lowest = temperatures.min() else panic("a stretch has a reading")
+  highest = temperatures.max() else panic("a stretch has a reading")
+  highest - lowest <= steadiness.band
+    and readings[stretch.last].time - readings[stretch.first].time >= steadiness.hold
 }

@@ -1,6 +1,6 @@
 // Steps a distillation from its first drop until the heat is turned off.
 import ./column { Column, Level }
-import ./plateaus { Reading }
+import ./plateaus { Point, Reading }
 import ./setup { Setup }
 import ./units { Temperature, Volume }
 import ./vapor
@@ -9,6 +9,7 @@ import ./vapor
 pub data Sample {
   time: Duration,
   thermometer: Temperature,  // at the top of the column
+  exact: Point,              // the time and the thermometer before they're rounded
   pot_temperature: Temperature,
   left: List<Volume>,   // in the pot, which still holds the drop
   log_drop: List<F64>,  // the logarithms of the drop's shares, by volume
@@ -20,7 +21,10 @@ pub data Endless {}
 // A step is a ten-thousandth of what was poured in, whatever the size of a real drop.
 pub const default_steps_per_percent = 100
 
-pub fn Sample.reading(self) -> Reading { Reading { time: @time, temperature: @thermometer } }
+pub fn Sample.reading(self) -> Reading {
+  Reading { time: @time, temperature: @thermometer, exact: @exact }
+}
+
 pub fn Sample.drop_shares(self) -> List<F64> { @log_drop.map(log => log.exp()) }
 
 // Whether there's a first sample, whose pot holds just what the tutor poured in.
@@ -56,6 +60,7 @@ pub fn run(setup: Setup, steps_per_percent: Int = default_steps_per_percent) -> 
     samples.push(Sample {
       time: Duration.from_float_seconds(seconds) else fail Endless {},
       thermometer: temperature(separation.top_celsius),
+      exact: Point { seconds, celsius: separation.top_celsius },
       pot_temperature: temperature(separation.pot_celsius),
       left,
       log_drop: guess,

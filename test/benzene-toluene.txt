@@ -17,7 +17,7 @@ Stage 7 is at 80.3 degrees Celsius. Its liquid is 98.8 percent benzene and 1.2 p
 Stage 8, at the top, is at 80.2 degrees Celsius. Its liquid is 99.5 percent benzene and 0.5 percent toluene.
 Event 2 comes at the start. A plateau begins. The thermometer stays between 80.2 and 81.2 degrees Celsius for 16 minutes 48 seconds.
 The drops are 99.8 percent benzene and 0.2 percent toluene.
-This lasts until 16 minutes 48 seconds, and yields 27.2 milliliters, which is 99.4 percent benzene and 0.6 percent toluene.
+This lasts until 16 minutes 48 seconds, and yields 27.1 milliliters, which is 99.4 percent benzene and 0.6 percent toluene.
 The pot is at 93.8 degrees Celsius, and holds 100 milliliters, which is 60 percent toluene and 40 percent benzene.
 Stage 1, just above the pot, is at 89.9 degrees Celsius. Its liquid is 53.6 percent benzene and 46.4 percent toluene.
 Stage 2 is at 86.3 degrees Celsius. Its liquid is 68.3 percent benzene and 31.7 percent toluene.
@@ -31,15 +31,15 @@ Event 3 comes at 16 minutes 48 seconds. A rise begins. The thermometer climbs fr
 The drops are 97.5 percent benzene and 2.5 percent toluene.
 This lasts until 34 minutes 55 seconds, and yields 31.2 milliliters, which is 59 percent toluene and 41 percent benzene.
 The thermometer passes the halfway mark, 95.4 degrees Celsius, at 22 minutes 49 seconds.
-The total collected by this event is 27.2 milliliters.
-The pot is at 101.9 degrees Celsius, and holds 72.8 milliliters, which is 82.1 percent toluene and 17.9 percent benzene.
-Stage 1, just above the pot, is at 100.8 degrees Celsius. Its liquid is 79.4 percent toluene and 20.6 percent benzene.
-Stage 2 is at 98.8 degrees Celsius. Its liquid is 74.5 percent toluene and 25.5 percent benzene.
+The total collected by this event is 27.1 milliliters.
+The pot is at 101.9 degrees Celsius, and holds 72.9 milliliters, which is 82.1 percent toluene and 17.9 percent benzene.
+Stage 1, just above the pot, is at 100.7 degrees Celsius. Its liquid is 79.4 percent toluene and 20.6 percent benzene.
+Stage 2 is at 98.8 degrees Celsius. Its liquid is 74.4 percent toluene and 25.6 percent benzene.
 Stage 3 is at 95.8 degrees Celsius. Its liquid is 66.1 percent toluene and 33.9 percent benzene.
-Stage 4 is at 91.9 degrees Celsius. Its liquid is 53.8 percent toluene and 46.2 percent benzene.
+Stage 4 is at 91.9 degrees Celsius. Its liquid is 53.7 percent toluene and 46.3 percent benzene.
 Stage 5 is at 87.9 degrees Celsius. Its liquid is 61.3 percent benzene and 38.7 percent toluene.
 Stage 6 is at 84.6 degrees Celsius. Its liquid is 75.8 percent benzene and 24.2 percent toluene.
-Stage 7 is at 82.5 degrees Celsius. Its liquid is 86.8 percent benzene and 13.2 percent toluene.
+Stage 7 is at 82.4 degrees Celsius. Its liquid is 86.8 percent benzene and 13.2 percent toluene.
 Stage 8, at the top, is at 81.2 degrees Celsius. Its liquid is 93.7 percent benzene and 6.3 percent toluene.
 Event 4 comes at 17 minutes 56 seconds. The share of benzene in the drops falls below 95 percent, at 82.2 degrees Celsius.
 The drops are 95 percent benzene and 5 percent toluene.
