@@ -1,28 +1,33 @@
 # Notes
 
 ## Open questions about the spec
-- **Is an ideal mixture enough?** The tutor supplies only vapor pressure constants, so the program
-  uses Raoult's law. It can't show an azeotrope, such as that of ethanol and water.
-- **Does "detail by stage" mean the column's stages, or the phases of the run?** Both are given: any
-  event can be heard by itself, and the deepest level describes each column stage at that event.
-- **Who chooses the plateau's band?** It's taken to be the student, so it's on the command line.
+- **Should a plateau be told if it beats the hold by less than one step of the run?** Rule 2 asks for
+  each real plateau. But events fall on steps, and the steps inside such a plateau may fall short of
+  the hold, or there may be only one. Then rule 1 wins, and it isn't told.
 
 ## Rules that must always hold
 1. I'm told of a plateau only if the thermometer stayed within my band for as long as I asked.
-2. An event has the same number and place at every level of detail, whatever flasks I change.
-3. No liquid is lost or invented: my flasks and the pot hold just what was poured in.
-4. The temperatures, purities and times are the ones that the textbook's equations give.
-5. Everything I hear is a complete sentence with its units in words, and nothing is laid out in
+2. I'm told of a plateau only where the thermometer is steadier than just before and just after it,
+   as far as the run goes, and I'm told of each real one.
+3. An event has the same number and place at every level of detail, whatever flasks I change.
+4. No liquid is lost or invented: my flasks and the pot hold just what was poured in.
+5. The temperatures, purities and times are the ones that the textbook's equations give.
+6. Everything I hear is a complete sentence with its units in words, and nothing is laid out in
    columns.
-6. A flask is changed just when I asked, or I'm told that the moment never came.
-7. A setup that makes no sense is refused with a reason, and never narrated.
+7. A flask is changed just when I asked, or I'm told that the moment never came.
+8. A setup that makes no sense is refused with a reason, and never narrated.
 
 ## Other rules
-- A plateau's band is its highest reading less its lowest, at the top of the column, to a thousandth
-  of a degree. Meeting the band or the time exactly counts.
-- A steady stretch is announced only if it outlasts every steady stretch that overlaps it, and the
-  earlier wins a tie. So a slow climb isn't told as a staircase, and two plateaus that are less than
-  two bands apart may be told as one.
+- A plateau's band is its highest temperature less its lowest, at the top of the column. Meeting the
+  band or the time exactly counts.
+- A steady stretch is announced only if it lasts for the hold and outlasts every steady stretch that
+  overlaps it, and the earlier wins a tie. So two plateaus that are less than two bands apart may be
+  told as one.
+- Stretches are compared on the thermometer's smooth curve, which joins the steps' unrounded
+  temperatures and times by straight lines. A plateau is told from its first step to its last.
+- Where the climb only gathers speed, or only slows, no plateau lies part way along it. If it only
+  gathers speed from the first drop, an opening plateau begins at the start. If it only slows until
+  the heat is turned off, a closing plateau lasts until then.
 - A rise, or a rare fall, is announced for a gap before, between or after plateaus, if the thermometer
   ends it more than one band from where it began.
 - Events at the same moment go in this order: the first drop, purity lost, a new main liquid, purity
