@@ -36,10 +36,16 @@ pub spec fn is_justified(event: Event, samples: [Sample], steadiness: Steadiness
   }
 }
 
+// How many of the events announce a plateau that includes the sample `at`.
+pub spec fn plateaus_at(events: [Event], at: Int) -> Int {
+  events.count(event => event.kind is :plateau(stretch) and stretch.first <= at <= stretch.last)
+}
+
 // Events at the same moment are told with the drops first, and then what the thermometer does next.
 pub fn find(samples: [Sample], steadiness: Steadiness, purity: Purity) -> List<Event> {
   require samples.size > 0
   claim every event in result { is_justified(event, samples, steadiness) }
+  claim every at: Int { plateaus_at(result, at) <= 1 }
   claim every index in 1..result.size { result[index - 1].at <= result[index].at }
 
   var events: List<Event> = [Event { at: 0, kind: :start }]
@@ -57,8 +63,16 @@ fn thermometer_events(readings: [Reading], steadiness: Steadiness) -> List<Event
     }
   }
 
+  claim every at: Int { plateaus_at(result, at) <= 1 }
+
+  found = plateaus.find(readings, steadiness)
   var events = List<Event>(), since: Size = 0
-  for plateau in plateaus.find(readings, steadiness) {
+  for index, plateau in found {
+    invariant since == if index == 0 { 0 } else { found[index - 1].last }
+    invariant every at: Int {
+      plateaus_at(events, at) <= if index > 0 and at <= since { 1 } else { 0 }
+    }
+
     events.extend(
       movement(readings, Stretch { first: since, last: plateau.first }, steadiness.band)
     )

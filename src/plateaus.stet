@@ -26,6 +26,11 @@ pub spec fn is_plateau(readings: [Reading], stretch: Stretch, steadiness: Steadi
     and readings[stretch.last].time - readings[stretch.first].time >= steadiness.hold
 }
 
+// Each stretch ends before the next begins, so none overlap and none is there twice.
+pub spec fn is_one_after_another(stretches: [Stretch]) -> Bool {
+  every at in 1..stretches.size { stretches[at - 1].last < stretches[at].first }
+}
+
 // A part of the smooth curve that stays within the band. It may end between two readings, so it can
 // last longer than the stretch of readings that it holds.
 data Steady { stretch: Stretch, seconds: F64 }
@@ -39,12 +44,7 @@ data Steady { stretch: Stretch, seconds: F64 }
 pub fn find(readings: [Reading], steadiness: Steadiness) -> List<Stretch> {
   claim every stretch in result { is_plateau(readings, stretch, steadiness) }
 
-  // No moment is announced as part of two plateaus.
-  claim every one in result {
-    every other in result {
-      one == other or one.last < other.first or other.last < one.first
-    }
-  }
+  claim is_one_after_another(result)
 
   band = F64(steadiness.band) / F64(degree)
   starting = List.filled_by(readings.size, at => follow(readings, at, :forward, band))
@@ -57,9 +57,27 @@ pub fn find(readings: [Reading], steadiness: Steadiness) -> List<Stretch> {
       and holds(readings, steady.stretch, steadiness)
   })
 
-  // A part with a reading at each end is found from both.
-  var stretches = chosen.map(steady => steady.stretch).sorted_by(stretch => stretch.first)
+  in_order(chosen.map(steady => steady.stretch))
+}
+
+// Drops repeats too, since a part with a reading at each end is found from both.
+fn in_order(found: [Stretch]) -> List<Stretch> {
+  proved require every one in found { one.first <= one.last }
+  proved require every one in found {
+    every other in found {
+      one == other or one.last < other.first or other.last < one.first
+    }
+  }
+
+  claim every stretch in result { found.has(stretch) }
+  claim every stretch in found { result.has(stretch) }
+  claim is_one_after_another(result)
+
+  var stretches = found.sorted_by(stretch => stretch.first)
   stretches.dedup()
+  prove every stretch in stretches { found.has(stretch) }
+  prove every at in 1..stretches.size { stretches[at - 1].first <= stretches[at].first }
+  prove every at in 1..stretches.size { stretches[at - 1].last < stretches[at].first }
   stretches
 }
 

@@ -14,6 +14,8 @@ pub type Story {
 }
   // A plateau is announced only if the thermometer stayed within the band for long enough.
   claim every event in @events { events.is_justified(event, @samples, @steadiness) }
+  // No moment is announced as part of two plateaus, or of one plateau twice.
+  claim every at: Int { events.plateaus_at(@events, at) <= 1 }
   // Events are in the order that they happen.
   claim every index in 1..@events.size { @events[index - 1].at <= @events[index].at }
   claim still.starts_full(@samples, @setup)
