@@ -28,6 +28,11 @@
 - Where the climb only gathers speed, or only slows, no plateau lies part way along it. If it only
   gathers speed from the first drop, an opening plateau begins at the start. If it only slows until
   the heat is turned off, a closing plateau lasts until then.
+- With no plateau, I hear that the thermometer never stays within my band only if every stretch within
+  it is too short, also as it would be spoken, and with a step added at each end. Otherwise I hear
+  that no pause clearly stays within it.
+- A plateau's spoken length is the difference of its two spoken times, so it can be up to a second
+  more than it lasted. The hold is compared with how long it really lasted.
 - A rise, or a rare fall, is announced for a gap before, between or after plateaus, if the thermometer
   ends it more than one band from where it began.
 - Events at the same moment go in this order: the first drop, purity lost, a new main liquid, purity

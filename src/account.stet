@@ -52,11 +52,21 @@ fn introduction(story: Story, detail: Detail) -> List<Text> {
   lines.push(
     "There are {story.events.size} events. Times count from the first drop, and percentages are by volume."
   )
-  if not story.events.any(event => event.kind is :plateau(_)) {
-    lines.push("The thermometer never stays {steady_rule(story)}, so there is no plateau.")
-  }
-
+  if not story.events.any(event => event.kind is :plateau(_)) { lines.push(no_plateau(story)) }
   lines
+}
+
+// A stretch that isn't a plateau may still be steady: it may be too close to the hold to call, or
+// be part of an even climb.
+fn no_plateau(story: Story) -> Text {
+  claim result.starts_with("The thermometer never ")
+    == plateaus.never_steady(story.readings(), story.steadiness)
+
+  if plateaus.is_never_steady(story.readings(), story.steadiness) {
+    "The thermometer never stays {steady_rule(story)}, so there is no plateau."
+  } else {
+    "The thermometer has no pause that clearly stays {steady_rule(story)}, so no plateau is told."
+  }
 }
 
 fn conditions(story: Story) -> List<Text> {

@@ -175,3 +175,16 @@ test "a middle liquid's short plateau is one of the events" with scenarios {
     "Event 11 comes at 3 hours 58 minutes 28 seconds. The heat is turned off at 118.9 degrees Celsius, with 4.8 milliliters left in the pot.",
   ])
 }
+
+test "the thermometer isn't said never to stay as long as a plateau was said to" with scenarios {
+  set_time_limit(120s)
+  files: [(Str, [u8])] = [("setup", samples.benzene_toluene_file)]
+  scenarios.run(main, autostart: false, files: files, () => {
+    // It's a little short of the second that it's rounded to.
+    expect run_command("setup --hold 20m").stdout.contains("Celsius for 20 minutes 1 second.")
+    expect run_command("setup --hold 20m1s").stdout.lines()[2]
+      == "The thermometer has no pause that clearly stays within a band of 1 degree Celsius for 20 minutes 1 second, so no plateau is told."
+    expect run_command("setup --hold 20m2s").stdout.lines()[2]
+      == "The thermometer never stays within a band of 1 degree Celsius for 20 minutes 2 seconds, so there is no plateau."
+  })
+}

@@ -136,3 +136,82 @@ fn holds(readings: [Reading], stretch: Stretch, steadiness: Steadiness) -> Bool 
   highest - lowest <= steadiness.band
     and readings[stretch.last].time - readings[stretch.first].time >= steadiness.hold
 }
+
+// Whether the readings from `first` to `last` last for the hold by any reckoning: by the clock, by
+// the clock as it's spoken, or with the step at each end, during which the curve leaves the band.
+pub spec fn may_last(readings: [Reading], first: Int, last: Int, hold: Duration) -> Bool {
+  start = readings[first].time
+  end = readings[last].time
+  end - start >= hold
+    or units.to_second(end) - units.to_second(start) >= hold
+    or readings[min(last + 1, readings.size - 1)].time - readings[max(first - 1, 0)].time >= hold
+}
+
+pub spec fn never_steady(readings: [Reading], steadiness: Steadiness) -> Bool {
+  every first in 0..readings.size {
+    every last in first..readings.size {
+      not (stays_within(readings, first, last, steadiness.band)
+        and may_last(readings, first, last, steadiness.hold))
+    }
+  }
+}
+
+// This is more than finding no plateau, since a stretch can be steady and still not be chosen.
+pub fn is_never_steady(readings: [Reading], steadiness: Steadiness) -> Bool {
+  require every at in 1..readings.size { readings[at - 1].time <= readings[at].time }
+  claim result == never_steady(readings, steadiness)
+
+  prove every later in 0..readings.size {
+    every earlier in 0..=later { readings[earlier].time <= readings[later].time }
+  }
+
+  for first in 0..readings.size {
+    last = steady_until(readings, first, steadiness.band)
+    start = readings[first].time
+    end = readings[last].time
+    spoken = units.to_second(end) - units.to_second(start)
+    widened = readings[min(last + 1, readings.size - 1)].time - readings[max(first - 1, 0)].time
+    if max(spoken, widened) >= steadiness.hold { return false }
+    prove every from in first..=last {
+      every until in from..=last { not may_last(readings, from, until, steadiness.hold) }
+    } by {
+      shorter_parts(readings, first, last, steadiness.hold)
+    }
+
+    if last == readings.size - 1 { break }  // Every later stretch is a part of this one.
+  }
+
+  true
+}
+
+// The end of the longest stretch of readings that begins at `first` and stays within the band.
+fn steady_until(readings: [Reading], first: Size, band: Size) -> Size {
+  require first < readings.size
+  claim stays_within(readings, first, result, band)
+  claim every last in result + 1..readings.size { not stays_within(readings, first, last, band) }
+
+  var lowest = readings[first].temperature, highest = lowest
+  for next in first + 1..readings.size {
+    invariant stays_within(readings, first, next - 1, band)
+    invariant every at in first..next { lowest <= readings[at].temperature <= highest }
+    invariant any at in first..next { readings[at].temperature == lowest }
+    invariant any at in first..next { readings[at].temperature == highest }
+
+    lowest = min(lowest, readings[next].temperature)
+    highest = max(highest, readings[next].temperature)
+    if highest - lowest > band { return next - 1 }
+  }
+
+  readings.size - 1
+}
+
+proof fn shorter_parts(readings: [Reading], first: Int, last: Int, hold: Duration) {
+  require 0 <= first <= last < readings.size, not may_last(readings, first, last, hold)
+  require every later in 0..readings.size {
+    every earlier in 0..=later { readings[earlier].time <= readings[later].time }
+  }
+
+  claim every from in first..=last {
+    every until in from..=last { not may_last(readings, from, until, hold) }
+  }
+}

@@ -56,6 +56,19 @@ test "two plateaus are both found when a slow climb joins them" {
   expect ends([0, 0, 0, 5, 10, 15, 20, 25, 30, 35, 40, 40, 40], 10, 2s) == [(0, 4), (8, 12)]
 }
 
+test "the thermometer is only called never steady if no stretch comes close to the hold" {
+  readings = [reading(0, 0), reading(1, 50), reading(11, 60), reading(13, 99), reading(14, 150)]
+  expect not is_never_steady(readings, Steadiness { band: 10 * degree, hold: 13s })
+  expect is_never_steady(readings, Steadiness { band: 10 * degree, hold: 14s })
+  expect is_never_steady([], Steadiness { band: 10 * degree, hold: 1s })
+}
+
+test "an even climb is steady, though it has no plateau" {
+  readings = List.filled_by(50, at => reading(at, at))
+  steadiness = Steadiness { band: 10 * degree, hold: 5s }
+  expect find(readings, steadiness) == [] and not is_never_steady(readings, steadiness)
+}
+
 type Small = Int where 0 <= it <= 4
 
 test "it matches a model that tries every stretch" (
