@@ -5,7 +5,7 @@ import ./flasks { Change, Collection, Flask }
 import ./plateaus { Stretch }
 import ./still { Sample }
 import ./story { Story }
-import ./units { Volume, degrees, duration, listed, percent, volume }
+import ./units { Temperature, Volume, degrees, duration, listed, percent, volume }
 
 // Each level says all that the one before it does, and adds lines.
 pub type Detail = short | full | stages
@@ -90,6 +90,15 @@ fn steady_rule(story: Story) -> Text {
 fn headline(story: Story, index: Size) -> Text {
   claim result.starts_with("Event {index + 1} comes ")
 
+  // The numbers that are spoken of a plateau keep to the band and the hold too.
+  claim if story.events[index].kind is :plateau(stretch) {
+    span = span_of(story, stretch)
+    time = length(story, stretch)
+    result.ends_with("The thermometer stays {span.words()} for {duration(time)}.")
+      and span.highest - span.lowest <= story.steadiness.band
+      and time >= story.steadiness.hold
+  }
+
   event = story.events[index]
   "Event {index + 1} comes {when(story, event.at)}. {what_happens(story, event)}"
 }
@@ -114,7 +123,8 @@ fn what_happens(story: Story, event: Event) -> Text {
     :rise(stretch) => "A rise begins. The thermometer climbs {journey(story, stretch)}."
     :fall(stretch) => "A fall begins. The thermometer sinks {journey(story, stretch)}."
     :plateau(stretch) => {
-      "A plateau begins. The thermometer stays {range(story, stretch)} for {length(story, stretch)}."
+      span = span_of(story, stretch)
+      "A plateau begins. The thermometer stays {span.words()} for {duration(length(story, stretch))}."
     }
     :end => "The heat is turned off at {reading}, with {volume(sample.left.sum())} left in the pot."
   }
@@ -209,7 +219,7 @@ fn tell_flask(story: Story, detail: Detail, name: Str, flask: Flask) -> List<Tex
     )
   }
 
-  lines + ["Its drops came over {range(story, drops)}.", "It caught {listed(recovered)}."]
+  lines + ["Its drops came over {span_of(story, drops).words()}.", "It caught {listed(recovered)}."]
 }
 
 fn condition(change: Change) -> Text {
@@ -225,21 +235,39 @@ fn condition(change: Change) -> Text {
 
 fn journey(story: Story, stretch: Stretch) -> Text {
   from = units.bare_degrees(story.samples[stretch.first].thermometer)
-  "from {from} to {degrees(story.samples[stretch.last].thermometer)} in {length(story, stretch)}"
+  to = degrees(story.samples[stretch.last].thermometer)
+  "from {from} to {to} in {duration(length(story, stretch))}"
 }
 
-fn range(story: Story, stretch: Stretch) -> Text {
+// The lowest and highest readings of a stretch, as they're spoken.
+data Span { lowest: Temperature, highest: Temperature }
+
+fn span_of(story: Story, stretch: Stretch) -> Span {
+  spec samples = story.samples[stretch.first..=stretch.last]
+  claim every sample in samples {
+    result.lowest <= units.to_tenth(sample.thermometer) <= result.highest
+  }
+
+  claim any sample in samples { units.to_tenth(sample.thermometer) == result.lowest }
+  claim any sample in samples { units.to_tenth(sample.thermometer) == result.highest }
+
   readings = story.samples[stretch.first..=stretch.last].map(sample => sample.thermometer)
   lowest = readings.min() else panic("a stretch has a reading")
   highest = readings.max() else panic("a stretch has a reading")
-  if units.to_tenth(lowest) == units.to_tenth(highest) { return "at {degrees(lowest)}" }
-  "between {units.bare_degrees(lowest)} and {degrees(highest)}"
+  Span { lowest: units.to_tenth(lowest), highest: units.to_tenth(highest) }
+}
+
+fn Span.words(self) -> Text {
+  if @lowest == @highest { return "at {degrees(@lowest)}" }
+  "between {units.bare_degrees(@lowest)} and {degrees(@highest)}"
 }
 
 // This subtracts the times as they're spoken, so that a listener's own sums come out right.
-fn length(story: Story, stretch: Stretch) -> Text {
-  start = units.to_second(story.samples[stretch.first].time)
-  duration(units.to_second(story.samples[stretch.last].time) - start)
+fn length(story: Story, stretch: Stretch) -> Duration {
+  claim (result - (story.samples[stretch.last].time - story.samples[stretch.first].time)).abs() < 1s
+
+  units.to_second(story.samples[stretch.last].time)
+    - units.to_second(story.samples[stretch.first].time)
 }
 
 // Takes the volume of each liquid.

@@ -1,3 +1,4 @@
+import ./listener
 import ./plateaus { Steadiness }
 import ./samples { Experiment }
 import ./setup { Setup }
@@ -36,6 +37,28 @@ test "every line can be spoken" (experiment: Experiment, changes: List<Change>) 
 
   for line in tell(story, :stages) + tell_flasks(story, :stages, flasks.collect(story, possible)) {
     expect_speakable(line)
+  }
+}
+
+type BandTenths = Int where 1 <= it <= 50
+type HoldSeconds = Int where 1 <= it <= 600
+
+test "the thermometer reads what I'm told, all the time that a plateau is said to last" (
+  experiment: Experiment,
+  tenths: BandTenths,
+  seconds: HoldSeconds,
+) {
+  steadiness = Steadiness { band: tenths * 100, hold: 1s * seconds }
+  story = Story.new(experiment.setup(), steadiness, 95, steps_per_percent: 2)
+  var free_from = 0s
+  for plateau in tell(story, :short).filter_map(line => listener.plateau(line)) {
+    expect plateau.start >= free_from
+    free_from = plateau.start + plateau.length
+    for sample in story.samples {
+      if plateau.start + 500ms <= sample.time < free_from - 500ms {
+        expect plateau.lowest - 50 <= sample.thermometer < plateau.highest + 50
+      }
+    }
   }
 }
 

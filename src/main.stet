@@ -16,6 +16,11 @@ import ./vapor
 type Failure = not_simulated(Text) | bad_input(Text) | output_lost(Text)
 
 fn narrate(chosen: Options) -> List<Text> {
+  // The events are found with the student's own band, hold and purity.
+  claim before Story.new(_, steadiness, purity, _) {
+    steadiness == chosen.steadiness() and purity == chosen.purity
+  }
+
   story = Story.new(setup.read(io.read(chosen.setup.path())), chosen.steadiness(), chosen.purity)
   changes = chosen.changes()
   results = account.tell_flasks(story, chosen.detail, flasks.collect(story, changes))

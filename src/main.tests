@@ -1,5 +1,6 @@
 // These tests run the real main on a simulated machine.
 import server/scenarios { CommandResult, run_command, start_command }
+import ./listener
 import ./samples
 
 // A short simple distillation, which is quick to work out.
@@ -24,6 +25,29 @@ test "the band, the time and the purity are the student's choice" with scenarios
       .contains("never stays within a band of 0.1 degrees Celsius for 1 minute 30 seconds")
     expect run_command("simple --purity 61.5").stdout
       .contains("benzene in the drops falls below 61.5 percent")
+  })
+}
+
+type BandTenths = Int where 1 <= it <= 12
+type HoldSeconds = Int where 1 <= it <= 400
+
+test "what's heard of a plateau keeps to the band and the hold that were typed" (
+  tenths: BandTenths,
+  seconds: HoldSeconds,
+) with scenarios {
+  set_time_limit(120s)
+  with_tool(() => {
+    options = "--band {tenths / 10}.{tenths % 10} --hold {seconds / 60}m{seconds % 60}s"
+    told = run_command("simple --detail full {options}").stdout
+    rule = listener.between(told, "A plateau has to stay within a band of ", "\n")
+    expect listener.thousandths(rule) == tenths * 100
+    expect listener.time(listener.between(rule, " for ", ".")) == 1s * seconds
+
+    plateaus = told.lines().filter_map(line => listener.plateau(line))
+    expect plateaus.is_empty() == (told.contains(" no plateau"))
+    for plateau in plateaus {
+      expect plateau.highest - plateau.lowest <= tenths * 100 and plateau.length >= 1s * seconds
+    }
   })
 }
 

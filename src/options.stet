@@ -31,6 +31,10 @@ type Degrees = Tenths where -273 <= it <= 10_000, "has to be from minus 273 to 1
 type Milliliters = Thousandths where 0 < it <= 1_000_000, "has to be from 0.001 to 1000000"
 
 pub fn Options.steadiness(self) -> Steadiness {
+  // A band is given in tenths of a degree, and kept in thousandths.
+  claim result.band == 100 * @band.units and result.hold == @hold
+  claim plateaus.is_spoken_exactly(result)
+
   Steadiness { band: @band.units * (units.degree / 10), hold: @hold }
 }
 

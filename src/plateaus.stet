@@ -10,6 +10,11 @@ pub data Point { seconds: F64, celsius: F64 }
 // What counts as steady. The band is the most that any two readings may differ by.
 pub data Steadiness { band: Size, hold: Duration }
 
+// Whether the band and the hold are no finer than what's spoken, so that rounding can't break them.
+pub spec fn is_spoken_exactly(steadiness: Steadiness) -> Bool {
+  steadiness.band % (degree / 10) == 0 and steadiness.hold.micros() % 1_000_000 == 0
+}
+
 // Some readings in a row, including both ends.
 pub data Stretch { first: Size, last: Size }
 

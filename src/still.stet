@@ -2,12 +2,12 @@
 import ./column { Column, Level }
 import ./plateaus { Point, Reading }
 import ./setup { Setup }
-import ./units { Temperature, Volume }
+import ./units { Temperature, Time, Volume }
 import ./vapor
 
 // The still as a drop is about to fall. Each list has an item for each of the setup's liquids.
 pub data Sample {
-  time: Duration,
+  time: Time,
   thermometer: Temperature,  // at the top of the column
   exact: Point,              // the time and the thermometer before they're rounded
   pot_temperature: Temperature,
@@ -58,7 +58,7 @@ pub fn run(setup: Setup, steps_per_percent: Int = default_steps_per_percent) -> 
 
     guess = spread(separation.log_drop, present, left.size, -F64.infinity())
     samples.push(Sample {
-      time: Duration.from_float_seconds(seconds) else fail Endless {},
+      time: clock(seconds) else fail Endless {},
       thermometer: temperature(separation.top_celsius),
       exact: Point { seconds, celsius: separation.top_celsius },
       pot_temperature: temperature(separation.pot_celsius),
@@ -83,6 +83,8 @@ pub fn levels(setup: Setup, sample: Sample) -> List<Level> {
     Level { ..level, shares: spread(level.shares, present, sample.left.size, 0.0) }
   })
 }
+
+fn clock(seconds: F64) -> Time? { Time.of(try Duration.from_float_seconds(seconds)) }
 
 pub fn temperature(celsius: F64) -> Temperature {
   thousandths = (celsius * F64(units.degree)).round().to_int() else panic("it's a number")

@@ -18,6 +18,7 @@ pub type Story {
   claim every at: Int { events.plateaus_at(@events, at) <= 1 }
   // Events are in the order that they happen.
   claim every index in 1..@events.size { @events[index - 1].at <= @events[index].at }
+  claim plateaus.is_spoken_exactly(@steadiness)
   claim still.starts_full(@samples, @setup)
   claim every sample in @samples { sample.left.size == @setup.liquids.size }
 
@@ -27,6 +28,9 @@ pub fn Story.new(
   purity: Purity,
   steps_per_percent: Int = still.default_steps_per_percent,
 ) -> Story {
+  proved require plateaus.is_spoken_exactly(steadiness)
+  claim if succeeds { result.steadiness == steadiness and result.purity == purity }
+
   samples = still.run(setup, steps_per_percent)
   found = events.find(samples, steadiness, purity)
   Story { setup, steadiness, purity, samples, events: found }

@@ -11,17 +11,29 @@ pub type Volume = Int where 0 <= it <= max_volume
 pub const degree = 1000
 pub type Temperature = Int where -274 * degree <= it <= 10_000 * degree
 
+// Times count from the first drop. A Duration goes a little further, which leaves room to round.
+pub const max_time = 24h * 365 * 36_000
+pub type Time = Duration where 0s <= it <= max_time
+
 // Divides to the nearest whole number. Halves go up even below zero, so two readings that are a
 // whole number of tenths apart are still that far apart when they're spoken.
 fn nearest(count: Int, unit: Int) -> Int { (count + unit / 2).floor_div(unit) }
 
 // The temperature as it's spoken, which is to a tenth of a degree.
-pub fn to_tenth(temperature: Temperature) -> Int {
+pub fn to_tenth(temperature: Temperature) -> Temperature {
+  claim result % 100 == 0 and result - 50 <= temperature < result + 50
+
   nearest(temperature, degree / 10) * (degree / 10)
 }
 
 // The time as it's spoken.
-pub fn to_second(time: Duration) -> Duration { (time + 500ms).round_down(1s) }
+pub fn to_second(time: Duration) -> Duration {
+  claim if 0s <= time <= max_time {
+    result.micros() % 1_000_000 == 0 and result - 500ms <= time < result + 500ms
+  }
+
+  (time + 500ms).round_down(1s)
+}
 
 // Writes a count of thousandths with no needless zeros, as in "64.5" or "minus 3".
 fn number(thousandths: Int) -> Text {

@@ -1,3 +1,5 @@
+import ./listener
+
 test "temperatures are spoken to a tenth of a degree" {
   expect degrees(64_549) == "64.5 degrees Celsius"
   expect degrees(99_950) == "100 degrees Celsius"
@@ -9,6 +11,28 @@ test "temperatures are spoken to a tenth of a degree" {
 test "rounding never widens a band" (low: Temperature, high: Temperature, tenths: u16) {
   band = Int(tenths) * 100
   if high - low <= band { expect to_tenth(high) - to_tenth(low) <= band }
+}
+
+test "any temperature, time or volume is heard as what it rounds to" (
+  temperature: Temperature,
+  hours: u16,
+  milliseconds: u32,
+  amount: Volume,
+) {
+  expect listener.thousandths(degrees(temperature)) == to_tenth(temperature)
+  expect listener.thousandths(bare_degrees(temperature)) == to_tenth(temperature)
+
+  time = 1h * Int(hours) + 1ms * Int(milliseconds)
+  expect listener.time(duration(time)) == to_second(time)
+
+  words = volume(amount)
+  if words.contains("milliliter") {
+    expect (listener.thousandths(words) * microliter - amount).abs() <= milliliter / 20
+  } else if words == "less than 1 microliter" {
+    expect amount < microliter
+  } else {
+    expect (listener.thousandths(words) * microliter / 1000 - amount).abs() <= microliter / 2
+  }
 }
 
 test "small volumes are spoken in microliters" {

@@ -1,0 +1,48 @@
+// Hears sentences as the student does, with none of the code that spoke them.
+
+// The words between two phrases.
+pub fn between(line: Str, before: Str, after: Str) -> Text {
+  rest = line.cut_text(before).1 else panic("{line} lacks {before}")
+  rest.cut_text(after).0
+}
+
+// The number that some words begin with, such as "minus 3.5 degrees", in thousandths.
+pub fn thousandths(words: Str) -> Int {
+  digits = words.trim_prefix("minus ").cut(' ').0.replace(",", "")
+  number = digits.to_float() else panic("{words} isn't a number")
+  size = (number * 1000.0).round().to_int() else panic("it's finite")
+  if words.starts_with("minus ") { -size } else { size }
+}
+
+// A length of time, such as "1 hour 30 seconds".
+pub fn time(phrase: Str) -> Duration {
+  if phrase == "less than 1 second" { return 0s }
+  words = phrase.words().list()
+  var total = 0s
+  for at in 0..words.size by 2 {
+    count = thousandths(words[at]) / 1000
+    expect words[at + 1].ends_with("s") == (count != 1)
+    total += count * match words[at + 1].trim_suffix("s") {
+      "hour" => 1h
+      "minute" => 1m
+      "second" => 1s
+      else => panic("{phrase} isn't a time")
+    }
+  }
+
+  total
+}
+
+pub data Plateau { start: Duration, length: Duration, lowest: Int, highest: Int }
+
+pub fn plateau(line: Str) -> Plateau? {
+  rest = try line.cut_text("A plateau begins. The thermometer stays ").1
+  moment = between(line, " comes at ", ".")
+  lowest = thousandths(rest.trim_prefix("at ").trim_prefix("between "))
+  Plateau {
+    start: if moment == "the start" { 0s } else { time(moment) },
+    length: time(between(rest, " for ", ".")),
+    lowest,
+    highest: if rest.cut_text(" and ").1 is some(second) { thousandths(second) } else { lowest },
+  }
+}
