@@ -10,42 +10,71 @@ import ./units { Temperature, Volume, degrees, duration, listed, percent, volume
 // Each level says all that the one before it does, and adds lines.
 pub type Detail = short | full | stages
 
-// What's said about one event. Only the headline is told at every level of detail.
-data Passage { headline: Text, more: List<Text> }
-
-pub fn tell(story: Story, detail: Detail) -> List<Text> {
-  introduction(story, detail) + passages(story, detail).flat_map(passage => passage.lines())
+// The lines that announce events, out of all that's told.
+pub spec fn headlines_in(lines: [Text]) -> List<Text> {
+  lines.filter(line => line.starts_with("Event "))
 }
 
-// Tells one event alone, in the same words.
-pub fn tell_event(story: Story, detail: Detail, index: Size) -> List<Text> {
-  passages(story, detail)[index].lines()
+spec fn announces_nothing(lines: [Text]) -> Bool {
+  every line in lines { not line.starts_with("Event ") }
 }
 
-fn Passage.lines(self) -> List<Text> { [@headline] + @more }
+// Whether these lines announce each event once and in order, and announce nothing else. A headline
+// depends on the story alone, so no level of detail or flask change can add, drop, move or renumber
+// one.
+pub spec fn announces_all(lines: [Text], story: Story) -> Bool {
+  headlines_in(lines).size == story.events.size
+    and every index, line in headlines_in(lines) { line == headline(story, index) }
+}
 
-fn passages(story: Story, detail: Detail) -> List<Passage> {
-  // The level of detail can't add, drop, move or renumber an event.
-  claim if succeeds { result.size == story.events.size }
+// All that the student hears. With an `event`, that's its passage, and the flasks if she changed
+// any.
+pub fn answer(story: Story, detail: Detail, event: Int?, changes: [Change]) -> List<Text> {
   claim if succeeds {
-    every index, passage in result { passage.headline == headline(story, index) }
-  }
-
-  var told = List<Passage>()
-  for index, event in story.events {
-    more = match detail {
-      :short => []
-      :full => particulars(story, event)
-      :stages => particulars(story, event) + stage_by_stage(story, story.samples[event.at])
+    if event is some(number) {
+      headlines_in(result) == [headline(story, number - 1)]
+    } else {
+      announces_all(result, story)
     }
-
-    told.push(Passage { headline: headline(story, index), more })
   }
 
-  told
+  results = tell_flasks(story, detail, flasks.collect(story, changes))
+  number = event else return tell(story, detail) + results
+  passage = tell_event(story, detail, story.event_index(number))
+  if changes.is_empty() { passage } else { passage + results }
+}
+
+fn tell(story: Story, detail: Detail) -> List<Text> {
+  claim if succeeds { announces_all(result, story) }
+
+  var lines = introduction(story, detail)
+  for index in 0..story.events.size {
+    invariant headlines_in(lines).size == index
+    invariant every at, line in headlines_in(lines) { line == headline(story, at) }
+
+    lines.append(tell_event(story, detail, index))
+  }
+
+  lines
+}
+
+// Only the headline is told at every level of detail.
+fn tell_event(story: Story, detail: Detail, index: Size) -> List<Text> {
+  claim if succeeds { headlines_in(result) == [headline(story, index)] }
+
+  event = story.events[index]
+  more = match detail {
+    :short => List<Text>()
+    :full => particulars(story, event)
+    :stages => particulars(story, event) + stage_by_stage(story, story.samples[event.at])
+  }
+
+  [headline(story, index)] + more
 }
 
 fn introduction(story: Story, detail: Detail) -> List<Text> {
+  claim announces_nothing(result)
+
   poured = story.setup.liquids.map(liquid => "{volume(liquid.volume)} of {liquid.name}")
   var lines: List<Text> = ["The pot starts with {listed(poured)}."]
   if detail is not :short { lines.append(conditions(story)) }
@@ -59,6 +88,7 @@ fn introduction(story: Story, detail: Detail) -> List<Text> {
 // A stretch that isn't a plateau may still be steady: it may be too close to the hold to call, or
 // be part of an even climb.
 fn no_plateau(story: Story) -> Text {
+  claim result.starts_with("The thermometer ")
   claim result.starts_with("The thermometer never ")
     == plateaus.never_steady(story.readings(), story.steadiness)
 
@@ -70,6 +100,8 @@ fn no_plateau(story: Story) -> Text {
 }
 
 fn conditions(story: Story) -> List<Text> {
+  claim announces_nothing(result)
+
   setup = story.setup
   var lines: List<Text> = [
     "The pressure is {units.as_given(setup.kilopascals, "kilopascal")}, and the heater gives {units.as_given(setup.watts, "watt")}.",
@@ -131,6 +163,8 @@ fn what_happens(story: Story, event: Event) -> Text {
 }
 
 fn particulars(story: Story, event: Event) -> List<Text> {
+  claim announces_nothing(result)
+
   sample = story.samples[event.at]
   var lines = match event.kind {
     :start | :end => List<Text>()
@@ -170,6 +204,8 @@ fn halfway(story: Story, stretch: Stretch) -> Text {
 
 // Follows the vapor up from the pot.
 fn stage_by_stage(story: Story, sample: Sample) -> List<Text> {
+  claim if succeeds { announces_nothing(result) }
+
   var lines = List<Text>()
   for index, level in still.levels(story.setup, sample).reversed() {
     place = if index + 1 == story.setup.stages {
@@ -189,26 +225,30 @@ fn stage_by_stage(story: Story, sample: Sample) -> List<Text> {
   lines
 }
 
-pub fn tell_flasks(story: Story, detail: Detail, collection: Collection) -> List<Text> {
+fn tell_flasks(story: Story, detail: Detail, collection: Collection) -> List<Text> {
+  claim announces_nothing(result)
+
   var lines = collection.missed.map(change => {
     "The run ends before {condition(change)}, so that flask change is not made."
   })
 
   for index, flask in collection.flasks {
-    lines.append(tell_flask(story, detail, "Flask {index + 1}", flask))
+    lines.append(tell_flask(story, detail, index + 1, flask))
   }
 
   lines + ["The pot is left with {contents(story, story.samples[story.samples.size - 1].left)}."]
 }
 
-fn tell_flask(story: Story, detail: Detail, name: Str, flask: Flask) -> List<Text> {
+fn tell_flask(story: Story, detail: Detail, number: Int, flask: Flask) -> List<Text> {
+  claim announces_nothing(result)
+
   ending = match flask.ended_by {
     some(:at_time(_)) => "is changed {when(story, flask.until)}"
     some(change) => "is changed {when(story, flask.until)}, when {condition(change)}"
     none => "stays until the heat is turned off"
   }
 
-  var lines: List<Text> = ["{name} {ending}. It holds {contents(story, flask.contents)}."]
+  var lines: List<Text> = ["Flask {number} {ending}. It holds {contents(story, flask.contents)}."]
   if detail is :short or flask.contents.sum() == 0 { return lines }
 
   drops = Stretch { first: flask.from, last: flask.until - 1 }

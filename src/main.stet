@@ -5,7 +5,6 @@ import cli
 import io
 import system
 import ./account
-import ./flasks
 import ./options { Options }
 import ./setup
 import ./still
@@ -16,20 +15,22 @@ import ./vapor
 type Failure = not_simulated(Text) | bad_input(Text) | output_lost(Text)
 
 fn narrate(chosen: Options) -> List<Text> {
-  // The events are found with the student's own band, hold and purity.
-  claim before Story.new(_, steadiness, purity, _) {
-    steadiness == chosen.steadiness() and purity == chosen.purity
+  // The events are found with the student's own band, hold and purity, and no other choice of hers.
+  claim before Story.new(_, steadiness, purity, steps) {
+    steadiness == chosen.steadiness()
+      and purity == chosen.purity
+      and steps == still.default_steps_per_percent
   }
 
   story = Story.new(setup.read(io.read(chosen.setup.path())), chosen.steadiness(), chosen.purity)
-  changes = chosen.changes()
-  results = account.tell_flasks(story, chosen.detail, flasks.collect(story, changes))
-  number = chosen.event else return account.tell(story, chosen.detail) + results
-  passage = account.tell_event(story, chosen.detail, story.event_index(number))
-  if changes.is_empty() { passage } else { passage + results }
+  account.answer(story, chosen.detail, chosen.event, chosen.changes())
 }
 
+spec fn one_on_each_line(lines: [Text]) -> [u8] { lines.flat_map(line => "{line}\n".bytes) }
+
 fn print(lines: [Text]) {
+  claim if succeeds { io.printed() == one_on_each_line(lines) }
+
   io.with_stdout(add => {
     for line in lines { add("{line}\n") }
   }) catch e {
@@ -38,6 +39,12 @@ fn print(lines: [Text]) {
 }
 
 fn run() {
+  // What's printed is the whole answer to what she chose, and nothing else.
+  claim if succeeds {
+    narrate never called
+      or any account.answer(_, _, _, _) returned lines { io.printed() == one_on_each_line(lines) }
+  }
+
   chosen = cli.read<Options>("distill", prints_help: false) catch e {
     if e.reason is :help { return print(options.help.lines().map(line => "{line}")) }
     fail Failure.bad_input("The command has a mistake: {e}.")

@@ -80,6 +80,21 @@ test "flask changes add their results, and leave the events as they were" with s
   })
 }
 
+test "the printed events are the same at every level, whatever flasks are changed" with scenarios {
+  with_tool(() => {
+    headlines = event_lines(run_command("simple").stdout)
+    expect headlines.size == 3
+    options =
+      "--detail {each("full", "stages")} {each("", "--change-at-event 2 --change-at-time 1h")}"
+    expect event_lines(run_command("simple {options}").stdout) == headlines
+    expect event_lines(run_command("simple {options} --event 2").stdout) == [headlines[1]]
+  })
+}
+
+fn event_lines(told: Str) -> List<Text> {
+  told.lines().filter(line => line.starts_with("Event ")).map(line => "{line}")
+}
+
 test "one event is told without the flasks, unless there are changes" with scenarios {
   with_tool(() => {
     expect run_command("simple --event 3").stdout.lines().size == 1
