@@ -42,7 +42,8 @@
 - The run goes in steps of a ten-thousandth of the starting volume, and flasks change between steps.
   The drop that sets off a change goes into the new flask.
 - Flask changes are made in the order of time. A temperature or a time is reached when it would be
-  spoken, which is to a tenth of a degree or to a second.
+  spoken, which is to a tenth of a degree or to a second. A volume isn't rounded like that, and is
+  reached when the total is within a millionth of it.
 - A change at the start, at the end or at the moment of another leaves a flask empty, and that's
   told. A change at an event that doesn't exist is refused.
 - With `--event`, the flasks are told only if a change was asked for.

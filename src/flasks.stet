@@ -67,9 +67,11 @@ fn moment_of(story: Story, change: Change) -> Size? {
       samples.find_where(sample => units.to_tenth(sample.thermometer) >= mark)
     :at_time(time) => samples.find_where(sample => units.to_second(sample.time) >= time)
     :at_volume(volume) => {
-      // The solver may leave a round volume short, by far less than a millionth of the whole.
+      // The solver may leave a round volume short by far less than a millionth of it, and each
+      // liquid is rounded to a picoliter.
+      enough = volume - volume / 1_000_000 - story.setup.liquids.size
       poured = samples[0].left.sum()
-      samples.find_where(sample => poured - sample.left.sum() + poured / 1_000_000 >= volume)
+      samples.find_where(sample => poured - sample.left.sum() >= enough)
     }
   }
 }

@@ -53,6 +53,21 @@ test "a change at the start, or at the moment of another, leaves a flask empty" 
   expect flasks.map(flask => flask.contents.sum() == 0) == [true, false, true, false]
 }
 
+test "a small volume isn't reached before the first drop of a large run" {
+  var setup = samples.benzene_toluene()
+  setup.liquids[0].volume = 2000 * milliliter
+  expect collect(story_of(setup), [:at_volume(units.microliter)]).flasks[0].until == 1
+}
+
+test "a volume that is a whole number of steps is reached at that step" (experiment: Experiment) {
+  story = story_of(experiment.setup())
+  step = story.setup.liquids.sum(liquid => Int(liquid.volume)) / 200
+  changes = List.filled_by(190, at => Change.at_volume((at + 1) * step))
+  collection = collect(story, changes)
+  expect collection.missed == []
+  for at, flask in collection.flasks[..190] { expect flask.until == at + 1 }
+}
+
 test "a change at an event that doesn't exist is refused" {
   expect collect(story_of(samples.benzene_toluene()), [:at_event(each(0, 9))]) fails NoSuchEvent {
     last: 8,
