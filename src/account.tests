@@ -62,6 +62,41 @@ test "the thermometer reads what I'm told, all the time that a plateau is said t
   }
 }
 
+type Percent = Int where 0 <= it <= 110
+
+test "I hear when each flask was changed and what it holds, or that the moment never came" (
+  experiment: Experiment,
+  marks: List<Percent>,
+) {
+  story = story_of(experiment.setup())
+  end = story.samples[story.samples.size - 1]
+  times = marks.map(mark => (end.time / 100 * mark).round_down(1s) + 1s).sorted()
+  lines = answer(story, :short, none, times.reversed().map(time => Change.at_time(time)))
+  flask_lines = lines.filter(line => line.starts_with("Flask "))
+  expect lines.count(line => line.starts_with("The run ends before the clock reaches "))
+    == times.count(time => end.time < time - 500ms)
+  expect flask_lines.size - 1 == times.count(time => end.time >= time - 500ms)
+
+  var in_pot = story.samples[0].left.sum()
+  for index, line in flask_lines {
+    expect line.starts_with("Flask {index + 1} ")
+    var sample = end
+    if index < flask_lines.size - 1 {
+      sample =
+        story.samples.first_where(one => one.time >= times[index] - 500ms) else panic("it came")
+      expect (listener.time(listener.between(line, " is changed at ", ".")) - sample.time).abs()
+        <= 500ms
+    }
+
+    caught = in_pot - sample.left.sum()
+    expect listener.between(line, "It holds ", ", which")
+      == if caught == 0 { "nothing." } else { units.volume(caught) }
+    in_pot -= caught
+  }
+
+  expect lines[lines.size - 1].starts_with("The pot is left with {units.volume(in_pot)}, ")
+}
+
 test "a single liquid has one plateau at one temperature" {
   var setup = samples.benzene_toluene()
   setup.liquids.truncate(1)

@@ -46,6 +46,7 @@ pub fn find(samples: [Sample], steadiness: Steadiness, purity: Purity) -> List<E
   require samples.size > 0
   claim every event in result { is_justified(event, samples, steadiness) }
   claim every at: Int { plateaus_at(result, at) <= 1 }
+  claim every event in result { event.at < samples.size }
   claim every index in 1..result.size { result[index - 1].at <= result[index].at }
 
   var events: List<Event> = [Event { at: 0, kind: :start }]
@@ -64,6 +65,7 @@ fn thermometer_events(readings: [Reading], steadiness: Steadiness) -> List<Event
   }
 
   claim every at: Int { plateaus_at(result, at) <= 1 }
+  claim every event in result { event.at < readings.size }
 
   found = plateaus.find(readings, steadiness)
   var events = List<Event>(), since: Size = 0
@@ -91,7 +93,7 @@ fn movement(readings: [Reading], gap: Stretch, band: Int) -> List<Event> {
 }
 
 fn purity_events(samples: [Sample], purity: Purity) -> List<Event> {
-  claim every event in result { event.kind is not :plateau(_) }
+  claim every event in result { event.kind is not :plateau(_) and event.at < samples.size }
 
   var events = List<Event>()
   var leader = main_liquid(samples[0]), pure = pure_liquid(samples[0], purity)

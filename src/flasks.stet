@@ -24,6 +24,55 @@ spec fn caught(flasks: [Flask], liquid: Int) -> Int {
   flasks.sum(flask => flask.contents.get(liquid) else 0)
 }
 
+// Whether what a change waits for is so at the sample `at`.
+spec fn is_due(story: Story, change: Change, at: Int) -> Bool {
+  0 <= at < story.samples.size and match change {
+    :at_event(number) => 1 <= number <= story.events.size and story.events[number - 1].at == at
+    :at_temperature(mark) => units.to_tenth(story.samples[at].thermometer) >= mark
+    :at_time(time) => units.to_second(story.samples[at].time) >= time
+    :at_volume(volume) => {
+      collected = story.samples[0].left.sum() - story.samples[at].left.sum()
+      volume - collected <= volume / 1_000_000 + story.setup.liquids.size
+    }
+  }
+}
+
+spec fn is_first_due(story: Story, change: Change, at: Int) -> Bool {
+  is_due(story, change, at) and every earlier in 0..at { not is_due(story, change, earlier) }
+}
+
+spec fn is_never_due(story: Story, change: Change) -> Bool {
+  every at in 0..story.samples.size { not is_due(story, change, at) }
+}
+
+spec fn names_no_event(story: Story, change: Change) -> Bool {
+  change is :at_event(number) and not (1 <= number <= story.events.size)
+}
+
+spec fn times_made(flasks: [Flask], change: Change) -> Int {
+  flasks.count(flask => flask.ended_by == some(change))
+}
+
+spec fn ends_when_due(story: Story, flask: Flask) -> Bool {
+  change = flask.ended_by else return flask.until == story.samples.size - 1
+  is_first_due(story, change, flask.until)
+}
+
+spec fn take_turns(flasks: [Flask]) -> Bool {
+  every at, flask in flasks {
+    flask.from == if at == 0 { 0 } else { flasks[at - 1].until }
+  }
+}
+
+// Whether a flask holds just what left the pot while it was in place.
+spec fn holds_its_drops(story: Story, flask: Flask) -> Bool {
+  flask.from <= flask.until < story.samples.size
+    and flask.contents.size == story.setup.liquids.size
+    and every liquid, amount in flask.contents {
+      amount == story.samples[flask.from].left[liquid] - story.samples[flask.until].left[liquid]
+    }
+}
+
 // Makes the changes in the order that their moments come, whatever order they're given in.
 pub fn collect(story: Story, changes: [Change]) -> Collection {
   // The flasks and the pot together hold just what was poured in, of each liquid.
@@ -35,18 +84,43 @@ pub fn collect(story: Story, changes: [Change]) -> Collection {
 
   // Each change either starts a new flask or is reported as missed.
   claim if succeeds { result.flasks.size - 1 + result.missed.size == changes.size }
-
-  var due = List<(Size, Change)>(), missed = List<Change>()
-  for change in changes {
-    if moment_of(story, change) is some(at) { due.push((at, change)) } else { missed.push(change) }
+  claim if succeeds {
+    every change: Change {
+      times_made(result.flasks, change) + result.missed.count_of(change) == changes.count_of(change)
+    }
   }
 
-  due.sort_by(((at, _)) => at)
+  // A change is made at the first moment that it's due, and is missed only if it never is.
+  claim if succeeds {
+    every flask in result.flasks { ends_when_due(story, flask) }
+  }
+
+  claim if succeeds {
+    every change in result.missed { is_never_due(story, change) }
+  }
+
+  // Each flask takes over from the one before it, and holds its own drops.
+  claim if succeeds { take_turns(result.flasks) }
+  claim if succeeds {
+    every flask in result.flasks { holds_its_drops(story, flask) }
+  }
+
+  // Only a change at an event that doesn't exist is refused.
+  claim fails == changes.any(change => names_no_event(story, change))
+
+  Schedule { due, missed } = schedule(story, changes)
   var flasks = List<Flask>(), from: Size = 0
-  for (until, change) in due {
+  for index, (until, change) in due {
     invariant every at, liquid in story.setup.liquids {
       caught(flasks, at) + story.samples[from].left[at] == liquid.volume
     }
+
+    invariant flasks.size == index and take_turns(flasks)
+    invariant from == if index == 0 { 0 } else { due[index - 1].0 }
+    invariant index == 0 or from == flasks[index - 1].until
+    invariant every flask in flasks { ends_when_due(story, flask) }
+    invariant every flask in flasks { holds_its_drops(story, flask) }
+    invariant every one: Change { times_made(flasks, one) == times_due(due[..index], one) }
 
     flasks.push(Flask { from, until, contents: story.collected(from, until), ended_by: change })
     from = until
@@ -57,9 +131,49 @@ pub fn collect(story: Story, changes: [Change]) -> Collection {
   Collection { flasks, missed }
 }
 
+// The changes that will be made, each with its sample and in that order, and those that won't.
+data Schedule { due: List<(Size, Change)>, missed: List<Change> }
+
+spec fn times_due(due: [(Size, Change)], change: Change) -> Int {
+  due.count(one => one.1 == change)
+}
+
+fn schedule(story: Story, changes: [Change]) -> Schedule {
+  claim fails == changes.any(change => names_no_event(story, change))
+  claim if succeeds {
+    result.due.size + result.missed.size == changes.size
+      and (every at in 1..result.due.size { result.due[at - 1].0 <= result.due[at].0 })
+      and (every one in result.due { is_first_due(story, one.1, one.0) })
+      and (every change in result.missed { is_never_due(story, change) })
+  }
+
+  claim if succeeds {
+    every change: Change {
+      times_due(result.due, change) + result.missed.count_of(change) == changes.count_of(change)
+    }
+  }
+
+  var due = List<(Size, Change)>(), missed = List<Change>()
+  for index, change in changes {
+    invariant every one: Change {
+      times_due(due, one) + missed.count_of(one) == changes[..index].count_of(one)
+    }
+
+    if moment_of(story, change) is some(at) { due.push((at, change)) } else { missed.push(change) }
+  }
+
+  due.sort_by(((at, _)) => at)
+  Schedule { due, missed }
+}
+
 // The first sample at which a change is due. The thermometer and the clock are read as they're
 // spoken, so that a number from the account is always reached.
 fn moment_of(story: Story, change: Change) -> Size? {
+  claim fails == names_no_event(story, change)
+  claim if succeeds {
+    if result is some(at) { is_first_due(story, change, at) } else { is_never_due(story, change) }
+  }
+
   samples = story.samples
   match change {
     :at_event(number) => story.events[story.event_index(number)].at

@@ -39,6 +39,13 @@ pub fn Options.steadiness(self) -> Steadiness {
 }
 
 pub fn Options.changes(self) -> List<Change> {
+  // Each option is one change. Degrees are kept in thousandths, and volumes in picoliters.
+  claim result
+    == @change_at_event.map(number => Change.at_event(number))
+      + @change_at_degrees.map(mark => Change.at_temperature(100 * mark.units))
+      + @change_at_time.map(time => Change.at_time(time))
+      + @change_at_milliliters.map(total => Change.at_volume(1_000_000 * total.units))
+
   var changes = List<Change>()
   for number in @change_at_event { changes.push(:at_event(number)) }
   for mark in @change_at_degrees {

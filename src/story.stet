@@ -17,6 +17,7 @@ pub type Story {
   // No moment is announced as part of two plateaus, or of one plateau twice.
   claim every at: Int { events.plateaus_at(@events, at) <= 1 }
   // Events are in the order that they happen.
+  claim every event in @events { event.at < @samples.size }
   claim every index in 1..@events.size { @events[index - 1].at <= @events[index].at }
   claim plateaus.is_spoken_exactly(@steadiness)
   claim still.starts_full(@samples, @setup)
