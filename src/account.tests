@@ -62,6 +62,49 @@ test "the thermometer reads what I'm told, all the time that a plateau is said t
   }
 }
 
+test "rises and changes of purity are heard with their own moment, reading and liquid" (
+  experiment: Experiment,
+) {
+  story = story_of(experiment.setup())
+  for index, event in story.events {
+    line = tell_event(story, :short, index)[0]
+    sample = story.samples[event.at]
+    moment = listener.between(line, " comes at ", ".")
+    start = if event.at == 0 { 0s } else { listener.time(moment) }
+    expect (moment == "the start") == (event.at == 0) and (start - sample.time).abs() <= 500ms
+
+    if event.kind is :rise(stretch) {
+      end = story.samples[stretch.last]
+      expect_reading(listener.between(line, "climbs from ", " to "), sample)
+      expect_reading(listener.between(line, " to ", " in "), end)
+      expect (start + listener.time(listener.between(line, "Celsius in ", ".")) - end.time).abs()
+        <= 500ms
+    }
+
+    if event.kind is :turns_impure(_) | :takes_over(_) | :turns_pure(_) {
+      expect_reading(listener.between(line, ", at ", " Celsius"), sample)
+      name = listener.between(
+        line,
+        if line.contains("becomes") { "becomes liquid " } else { "of liquid " },
+        ",",
+      )
+      shares = sample.drop_shares()
+      share = shares[listener.thousandths(name) / 1000 - 1]
+      if line.contains("falls below 95 percent") {
+        expect share < 0.95
+      } else if line.contains("reaches 95 percent") {
+        expect share > 0.949999
+      } else {
+        expect shares.all(other => other <= share)
+      }
+    }
+  }
+}
+
+fn expect_reading(words: Str, sample: Sample) {
+  expect (listener.thousandths(words) - sample.thermometer).abs() <= 50
+}
+
 type Percent = Int where 0 <= it <= 110
 
 test "I hear when each flask was changed and what it holds, or that the moment never came" (

@@ -36,6 +36,48 @@ pub spec fn is_justified(event: Event, samples: [Sample], steadiness: Steadiness
   }
 }
 
+// Whether an event that announces a rise or a fall is right to: the thermometer ends more than a
+// band from where it began, in the direction that's told.
+pub spec fn is_real_move(event: Event, samples: [Sample], band: Int) -> Bool {
+  match event.kind {
+    :rise(stretch) => {
+      event.at == stretch.first < stretch.last < samples.size
+        and samples[stretch.last].thermometer - samples[stretch.first].thermometer > band
+    }
+    :fall(stretch) => {
+      event.at == stretch.first < stretch.last < samples.size
+        and samples[stretch.first].thermometer - samples[stretch.last].thermometer > band
+    }
+    else => true
+  }
+}
+
+// Whether the drops are pure in this liquid at one sample, and not at the other.
+spec fn is_pure_only_at(
+  samples: [Sample],
+  pure_at: Int,
+  impure_at: Int,
+  liquid: Size,
+  purity: Purity,
+) -> Bool {
+  0 <= pure_at < samples.size
+    and 0 <= impure_at < samples.size
+    and pure_liquid(samples[pure_at], purity) == some(liquid)
+    and pure_liquid(samples[impure_at], purity) != some(liquid)
+}
+
+// Whether purity is said to be gained or lost at each drop where it is, and at no other.
+pub spec fn tells_purity(events: [Event], samples: [Sample], purity: Purity) -> Bool {
+  every at: Size {
+    every liquid: Size {
+      events.has(Event { at, kind: :turns_pure(liquid) })
+          == is_pure_only_at(samples, at, at - 1, liquid, purity)
+        and events.has(Event { at, kind: :turns_impure(liquid) })
+          == is_pure_only_at(samples, at - 1, at, liquid, purity)
+    }
+  }
+}
+
 // How many of the events announce a plateau that includes the sample `at`.
 pub spec fn plateaus_at(events: [Event], at: Int) -> Int {
   events.count(event => event.kind is :plateau(stretch) and stretch.first <= at <= stretch.last)
@@ -46,6 +88,8 @@ pub fn find(samples: [Sample], steadiness: Steadiness, purity: Purity) -> List<E
   require samples.size > 0
   claim every event in result { is_justified(event, samples, steadiness) }
   claim every at: Int { plateaus_at(result, at) <= 1 }
+  claim every event in result { is_real_move(event, samples, steadiness.band) }
+  claim tells_purity(result, samples, purity)
   claim every event in result { event.at < samples.size }
   claim every index in 1..result.size { result[index - 1].at <= result[index].at }
 
@@ -66,6 +110,13 @@ fn thermometer_events(readings: [Reading], steadiness: Steadiness) -> List<Event
 
   claim every at: Int { plateaus_at(result, at) <= 1 }
   claim every event in result { event.at < readings.size }
+  claim every event in result {
+    match event.kind {
+      :rise(gap) => event.at == gap.first and gains_more_than(readings, gap, 1, steadiness.band)
+      :fall(gap) => event.at == gap.first and gains_more_than(readings, gap, -1, steadiness.band)
+      else => event.kind is :plateau(_)
+    }
+  }
 
   found = plateaus.find(readings, steadiness)
   var events = List<Event>(), since: Size = 0
@@ -85,6 +136,11 @@ fn thermometer_events(readings: [Reading], steadiness: Steadiness) -> List<Event
   events + movement(readings, Stretch { first: since, last: readings.size - 1 }, steadiness.band)
 }
 
+spec fn gains_more_than(readings: [Reading], gap: Stretch, sign: Int, band: Int) -> Bool {
+  gap.first < gap.last < readings.size
+    and sign * (readings[gap.last].temperature - readings[gap.first].temperature) > band
+}
+
 // Between plateaus, the thermometer is only worth a mention if it moves by more than the band.
 fn movement(readings: [Reading], gap: Stretch, band: Int) -> List<Event> {
   gain = readings[gap.last].temperature - readings[gap.first].temperature
@@ -93,11 +149,18 @@ fn movement(readings: [Reading], gap: Stretch, band: Int) -> List<Event> {
 }
 
 fn purity_events(samples: [Sample], purity: Purity) -> List<Event> {
-  claim every event in result { event.kind is not :plateau(_) and event.at < samples.size }
+  claim every event in result {
+    event.kind is :turns_impure(_) | :takes_over(_) | :turns_pure(_) and event.at < samples.size
+  }
+
+  claim tells_purity(result, samples, purity)
 
   var events = List<Event>()
   var leader = main_liquid(samples[0]), pure = pure_liquid(samples[0], purity)
   for at, sample in samples {
+    invariant pure == pure_liquid(samples[max(at - 1, 0)], purity)
+    invariant tells_purity(events, samples[..at], purity)
+
     now_pure = pure_liquid(sample, purity)
     if now_pure != pure and pure is some(liquid) {
       events.push(Event { at, kind: :turns_impure(liquid) })

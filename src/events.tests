@@ -63,6 +63,91 @@ test "a move within the band isn't a rise, and a fall isn't called one" {
   expect events_of([(60, 70.0), (58, 70.0)])[1] == (0, :fall(Stretch { first: 0, last: 1 }))
 }
 
+// A drop of three liquids in twentieths, so that shares often tie or sit on the limit of purity.
+data Drop { degrees: FewDegrees, first: Twentieths, second: Twentieths }
+
+type FewDegrees = Int where 0 <= it <= 4
+type Twentieths = Int where 0 <= it <= 20
+type Drops = List<Drop> where 1 <= it.size <= 30
+
+fn Drop.percents(self) -> List<Int> {
+  second = min(@second, 20 - @first)
+  [5 * @first, 5 * second, 5 * (20 - @first - second)]
+}
+
+fn samples_of(drops: [Drop]) -> List<Sample> {
+  List.filled_by(drops.size, at => {
+    Sample {
+      time: 1m * at,
+      thermometer: drops[at].degrees * 1000,
+      exact: Point { seconds: 60.0 * F64(at), celsius: F64(drops[at].degrees) },
+      pot_temperature: drops[at].degrees * 1000,
+      left: [1, 1, 1],
+      log_drop: drops[at].percents().map(percent => (F64(percent) / 100.0).ln()),
+    }
+  })
+}
+
+type TenthsAboveHalf = Int where 501 <= it <= 999
+
+test "changes of purity and of the main liquid match a model in whole percents" (
+  drops: Drops,
+  drawn: TenthsAboveHalf,
+) {
+  limit = each(drawn, 550, 950)
+  var expected = List<Event>(), leader = 0
+  for at, drop in drops {
+    before = drops[max(at - 1, 0)].percents()
+    now = drop.percents()
+    for liquid in 0..3 {
+      if before[liquid] * 10 >= limit > now[liquid] * 10 {
+        expected.push(Event { at, kind: :turns_impure(liquid) })
+      }
+    }
+
+    // A liquid has to pass the main one, and not just draw level with it.
+    earlier_leader = leader
+    for liquid in 0..3 {
+      if now[liquid] > now[leader] { leader = liquid }
+    }
+
+    if at > 0 and leader != earlier_leader {
+      expected.push(Event { at, kind: :takes_over(leader) })
+    }
+
+    for liquid in 0..3 {
+      if before[liquid] * 10 < limit <= now[liquid] * 10 {
+        expected.push(Event { at, kind: :turns_pure(liquid) })
+      }
+    }
+  }
+
+  told = find(samples_of(drops), usual, Tenths.units(limit))
+  expect told.filter(event => event.kind is :turns_impure(_) | :takes_over(_) | :turns_pure(_))
+    == expected
+}
+
+test "each gap between plateaus is told as one move, or else ends within a band" (drops: Drops) {
+  taken = samples_of(drops)
+  told = find(taken, usual, 95)
+  expect told[0] == Event { at: 0, kind: :start }
+  expect told[told.size - 1] == Event { at: drops.size - 1, kind: :end }
+
+  var ends: List<Size> = [0]
+  for plateau in plateaus_in(taken, usual) { ends.extend([plateau.first, plateau.last]) }
+  ends.push(drops.size - 1)
+
+  var expected = List<Kind>()
+  for pair in ends.chunks(2) {
+    gap = Stretch { first: pair[0], last: pair[1] }
+    gain = drops[gap.last].degrees - drops[gap.first].degrees
+    if gain >= 2 { expected.push(:rise(gap)) }
+    if gain <= -2 { expected.push(:fall(gap)) }
+  }
+
+  expect told.map(event => event.kind).filter(kind => kind is :rise(_) | :fall(_)) == expected
+}
+
 test "liquids that boil alike don't flicker, at a tie or at the limit of purity" {
   var setup = samples.benzene_toluene()
   setup.liquids[1].curve = setup.liquids[0].curve

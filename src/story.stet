@@ -16,6 +16,8 @@ pub type Story {
   claim every event in @events { events.is_justified(event, @samples, @steadiness) }
   // No moment is announced as part of two plateaus, or of one plateau twice.
   claim every at: Int { events.plateaus_at(@events, at) <= 1 }
+  // A rise or a fall is announced only if the thermometer made it.
+  claim every event in @events { events.is_real_move(event, @samples, @steadiness.band) }
   // Events are in the order that they happen.
   claim every event in @events { event.at < @samples.size }
   claim every index in 1..@events.size { @events[index - 1].at <= @events[index].at }
@@ -31,6 +33,7 @@ pub fn Story.new(
 ) -> Story {
   proved require plateaus.is_spoken_exactly(steadiness)
   claim if succeeds { result.steadiness == steadiness and result.purity == purity }
+  claim if succeeds { events.tells_purity(result.events, result.samples, purity) }
 
   samples = still.run(setup, steps_per_percent)
   found = events.find(samples, steadiness, purity)
