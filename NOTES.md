@@ -52,4 +52,7 @@
 - The arithmetic sets these ranges: at least 0.001 milliliters of each liquid, at most 1,000,000 in
   all, boiling points below 9,999 degrees Celsius, and a run of under 36,000 years.
 - Antoine's equation is used at every temperature of the run, even outside the range it was fitted to.
+- A liquid's name is words of letters and numbers. It may have hyphens, commas, apostrophes and
+  brackets, at most three in a row, and a point between digits. Any other symbol is refused, and extra
+  spaces are dropped.
 - A setup is refused if it has an unknown field, or two names that differ only in their capitals.

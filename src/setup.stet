@@ -1,10 +1,11 @@
 // Reads the tutor's file, and refuses a setup that can't be distilled.
 import json { Json }
 import unicode
+import ./names { Name }
 import ./units { Volume }
 import ./vapor { Curve, kelvin_at_zero_celsius }
 
-pub data Liquid { name: Text, volume: Volume, moles_per_milliliter: F64, curve: Curve }
+pub data Liquid { name: Name, volume: Volume, moles_per_milliliter: F64, curve: Curve }
 
 pub data Setup {
   liquids: List<Liquid>,
@@ -38,7 +39,7 @@ data SetupFile {
 SetupFile is Json
 
 data LiquidEntry {
-  name: Name,
+  name: WrittenName,
   milliliters: Milliliters,
   grams_per_milliliter: Positive,
   grams_per_mole: Positive,
@@ -55,9 +56,13 @@ table AntoineUnits | kilopascals: F64 | reading_at_zero_celsius: F64 {
 }
 
 type Milliliters = F64 where 0.001 <= it <= 1_000_000.0, "must be from 0.001 to 1000000"
-type Name = Text where is_speakable(it), "must be one line of text that isn't blank"
 
-fn is_speakable(name: Str) -> Bool {
+type WrittenName = Text
+  where is_one_line(it), "must be one line of text that isn't blank",
+    names.is_speakable(names.tidy(it)),
+    "must be in words, with no symbols but the hyphens, commas, apostrophes and brackets of a chemical name"
+
+fn is_one_line(name: Str) -> Bool {
   not unicode.trim(name).is_empty() and name.chars.all(c => unicode.is_printable(c))
 }
 
@@ -105,7 +110,7 @@ fn explain(error: json.Error, source: [u8]) -> Text {
 
 fn LiquidEntry.liquid(self, system: AntoineUnits, kilopascals: F64) -> Liquid {
   Liquid {
-    name: unicode.trim(@name),
+    name: names.tidy(@name),
     volume: (@milliliters * F64(units.milliliter)).round().to_int(0, units.max_volume)
       else panic("Milliliters is within the range of Volume"),
     moles_per_milliliter: @grams_per_milliliter / @grams_per_mole,

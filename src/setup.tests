@@ -50,6 +50,15 @@ test "a mistake in a field is refused with its line" {
     == "On line 13 of the setup, the field name must be one line of text that isn't blank."
 }
 
+test "a name with symbols is refused, and extra spaces are dropped" {
+  expect refusal(`"toluene"`, `"C6H6   |  (99%)"`)
+    == "On line 13 of the setup, the field name must be in words, with no symbols but the hyphens, commas, apostrophes and brackets of a chemical name."
+  expect read_changed(`"toluene"`, `" methyl    benzene "`).liquids[1].name == "methyl benzene"
+
+  twins = samples.benzene_toluene_file.replace("benzene", "a b").replace("toluene", "a  b")
+  expect read(twins) fails Refused { reason: "Two liquids are named a b." }
+}
+
 test "liquids that can't be distilled together are refused" {
   expect refusal(`"toluene"`, `"Benzene "`) == "Two liquids are named Benzene."
   expect refusal(`"milliliters": 60`, `"milliliters": 1000000`)
