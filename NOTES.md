@@ -4,6 +4,9 @@
 - **Should a plateau be told if it beats the hold by less than one step of the run?** Rule 2 asks for
   each real plateau. But events fall on steps, and the steps inside such a plateau may fall short of
   the hold, or there may be only one. Then rule 1 wins, and it isn't told.
+- **Where does a setup stop making sense?** The spec gives no ranges for rule 8. Those below are chosen
+  to take any laboratory liquid and to refuse the usual slips of units. A wrong number inside them, such
+  as a pressure of 760 that was meant as millimeters of mercury, is still narrated.
 
 ## Rules that must always hold
 1. I'm told of a plateau only if the thermometer stayed within my band for as long as I asked.
@@ -51,6 +54,10 @@
   microliters. Purity is above 50 percent and below 100.
 - The arithmetic sets these ranges: at least 0.001 milliliters of each liquid, at most 1,000,000 in
   all, boiling points below 9,999 degrees Celsius, and a run of under 36,000 years.
+- A setup is also refused outside these ranges: 0.01 to 25 grams per milliliter, 2 to 5,000 grams per
+  mole, 0.000001 to 25,000 kilopascals, up to 1,000,000 watts, and up to 1,000 stages.
+- Antoine constants are refused as being in the other system if c is below 30 for degrees Celsius, or
+  above 100 for kelvins.
 - Antoine's equation is used at every temperature of the run, even outside the range it was fitted to.
 - A liquid's name is words of letters and numbers. It may have hyphens, commas, apostrophes and
   brackets, at most three in a row, and a point between digits. Any other symbol is refused, and extra

@@ -10,15 +10,22 @@ pub data Liquid { name: Name, volume: Volume, moles_per_milliliter: F64, curve: 
 pub data Setup {
   liquids: List<Liquid>,
   stages: Stages,  // above the pot, so 0 is a simple distillation
-  watts: Positive,
+  watts: Watts,
   returned_percent: ReturnedPercent,
   leave_percent: LeavePercent,
-  kilopascals: Positive,
+  kilopascals: Kilopascals,
 }
 
-pub type Stages = Int where it >= 0, "can't be negative"
+// The upper limits are far beyond any laboratory's. Most are there to catch a number in other
+// units.
+pub type Stages = Int where it >= 0, "can't be negative", it <= 1000, "can't be more than 1000"
+pub type Watts = Positive where it <= 1_000_000.0, "can't be more than 1000000 watts"
 pub type Positive = F64 where 0.0 < it < F64.infinity(), "must be above 0"
 pub type LeavePercent = Int where 1 <= it <= 99, "must be a whole number from 1 to 99"
+
+// Even water stops boiling at about 22,000 kilopascals, its critical pressure.
+pub type Kilopascals = F64
+  where 1e-6 <= it <= 25_000.0, "must be from 0.000001 to 25000 kilopascals"
 
 pub type ReturnedPercent = F64
   where 0.0 <= it < 100.0, "must be at least 0 and below 100, or nothing would be collected"
@@ -30,10 +37,10 @@ data SetupFile {
   liquids: List<LiquidEntry>,
   antoine_units: AntoineUnits,
   stages: Stages,
-  watts: Positive,
+  watts: Watts,
   returned_percent: ReturnedPercent,
   leave_percent: LeavePercent = 5,
-  kilopascals: Positive = 101.325,
+  kilopascals: Kilopascals = 101.325,
 }
 
 SetupFile is Json
@@ -41,8 +48,8 @@ SetupFile is Json
 data LiquidEntry {
   name: WrittenName,
   milliliters: Milliliters,
-  grams_per_milliliter: Positive,
-  grams_per_mole: Positive,
+  grams_per_milliliter: Density,
+  grams_per_mole: MolarMass,
   antoine: Antoine,
 }
 
@@ -54,6 +61,11 @@ table AntoineUnits | kilopascals: F64 | reading_at_zero_celsius: F64 {
   mmhg_celsius     | 101.325 / 760.0  | 0.0
   bar_kelvin       | 100.0            | kelvin_at_zero_celsius
 }
+
+// Liquid hydrogen has 0.07 grams per milliliter and 2.016 per mole. Mercury has 13.5 per
+// milliliter.
+type Density = F64 where 0.01 <= it <= 25.0, "must be from 0.01 to 25 grams per milliliter"
+type MolarMass = F64 where 2.0 <= it <= 5000.0, "must be from 2 to 5000 grams per mole"
 
 type Milliliters = F64 where 0.001 <= it <= 1_000_000.0, "must be from 0.001 to 1000000"
 
@@ -75,6 +87,7 @@ pub fn read(source: [u8]) -> Setup {
   check_amounts(liquids)
   check_names(liquids)
   check_curves(liquids)
+  check_antoine_units(file)
   Setup {
     liquids,
     stages: file.stages,
@@ -132,10 +145,6 @@ fn check_amounts(liquids: [Liquid]) {
     total = Volume.of(total + liquid.volume) else fail Refused {
       reason: "The liquids come to more than {units.volume(units.max_volume)}.",
     }
-
-    if Positive.of(liquid.moles_per_milliliter) is none {
-      fail Refused { reason: "The density and molar mass of {liquid.name} are too far apart." }
-    }
   }
 }
 
@@ -171,6 +180,23 @@ fn check_curves(liquids: [Liquid]) {
     if coolest.curve.boiling_point() + liquid.curve.c <= 0.0 {
       fail Refused {
         reason: "The constants for {liquid.name} don't reach down to where {coolest.name} boils.",
+      }
+    }
+  }
+}
+
+// The constant c gives away the system: it's near 230 for degrees Celsius, and near minus 45 for
+// kelvins. With the wrong one, pentane would boil at 1000 degrees.
+fn check_antoine_units(file: SetupFile) {
+  for entry in file.liquids {
+    (is_mistaken, scale) = match file.antoine_units {
+      :mmhg_celsius => (entry.antoine.c < 30.0, "kelvins")
+      :bar_kelvin => (entry.antoine.c > 100.0, "degrees Celsius")
+    }
+
+    if is_mistaken {
+      fail Refused {
+        reason: "The constants for {names.tidy(entry.name)} seem to be for {scale}, which doesn't match the field antoine_units.",
       }
     }
   }

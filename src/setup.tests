@@ -63,11 +63,62 @@ test "liquids that can't be distilled together are refused" {
   expect refusal(`"toluene"`, `"Benzene "`) == "Two liquids are named Benzene."
   expect refusal(`"milliliters": 60`, `"milliliters": 1000000`)
     == "The liquids come to more than 1000000 milliliters."
-  expect refusal("92.14", "1e-320") == "The density and molar mass of toluene are too far apart."
   expect refusal("6.95464", each("2.0", "2.881", "1e308"))
     == "The constants for toluene give no believable boiling point at this pressure."
   expect refusal("219.482", "-90")
     == "The constants for toluene don't reach down to where benzene boils."
+}
+
+test "a number in other units, or beyond any laboratory, is refused" {
+  expect refusal("0.867", each("867", "0.000867", "25.1"))
+    == "On line 14 of the setup, the field grams_per_milliliter must be from 0.01 to 25 grams per milliliter."
+  expect refusal("92.14", each("0.09214", "92140", "1e-320"))
+    == "On line 14 of the setup, the field grams_per_mole must be from 2 to 5000 grams per mole."
+  expect refusal(`"stages"`, `"kilopascals": ` + each("101325", "1e-300") + `, "stages"`)
+    == "On line 2 of the setup, the field kilopascals must be from 0.000001 to 25000 kilopascals."
+  expect refusal(`"watts": 50`, `"watts": 1e300`)
+    == "On line 3 of the setup, the field watts can't be more than 1000000 watts."
+  expect refusal(`"stages": 8`, `"stages": 1000000000`)
+    == "On line 2 of the setup, the field stages can't be more than 1000."
+}
+
+// Each of these has a number that's near an end of its range.
+table Chemical | density: F64 | mass: F64 | a: F64  | b: F64   | c: F64  | boils_at: F64 {
+  hydrogen     | 0.071        | 2.016     | 3.54314 | 99.395   | 7.726   | -252.8
+  water        | 0.998        | 18.015    | 4.6543  | 1435.264 | -64.848 | 100.4
+  mercury      | 13.53        | 200.59    | 4.85767 | 3007.129 | -10.001 | 356.7
+  decane       | 0.73         | 142.28    | 6.94365 | 1495.17  | 193.86  | 174.1
+  hexadecane   | 0.773        | 226.44    | 7.02867 | 1830.51  | 154.45  | 286.8
+}
+
+fn Chemical.file(self, system: AntoineUnits) -> Text {
+  """
+    \{"stages": 1000, "watts": 1000000, "returned_percent": 0, "antoine_units": "{system.name}",
+    "liquids": [\{"name": "{@name}", "milliliters": 1, "grams_per_milliliter": {@density},
+      "grams_per_mole": {@mass}, "antoine": \{"a": {@a}, "b": {@b}, "c": {@c}}}]}
+    """
+}
+
+test "real liquids are accepted in their own system of units, and refused in the other" {
+  chemical = each(Chemical.all)
+  system = each(AntoineUnits.all)
+  if (system is :mmhg_celsius) == (chemical is :decane | :hexadecane) {
+    expect read(chemical.file(system)).liquids[0].curve
+      .boiling_point()
+      .is_near(chemical.boils_at, 0.2)
+  } else {
+    expect read(chemical.file(system)) fails Refused { .. }
+  }
+}
+
+test "constants for the other system of units are refused with that reason" {
+  expect read(samples.three_alkanes_file.replace("bar_kelvin", "mmhg_celsius")) fails Refused {
+    reason: "The constants for pentane seem to be for kelvins, which doesn't match the field antoine_units.",
+  }
+
+  expect read(Chemical.decane.file(:bar_kelvin)) fails Refused {
+    reason: "The constants for decane seem to be for degrees Celsius, which doesn't match the field antoine_units.",
+  }
 }
 
 test "a setup needs a liquid" {
