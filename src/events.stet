@@ -17,7 +17,7 @@ pub type Kind =
   | end
 
 // The percentage from which a drop counts as pure. Only one liquid at a time can be above half.
-pub type Purity = Tenths where 50 < it < 100, "has to be above 50 and below 100"
+pub type Purity = Tenths where 50 < it < 100
 pub type Tenths = Decimal(1)
 
 // Whether an event that announces a plateau is right to, by the thermometer and the clock.

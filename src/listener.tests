@@ -46,3 +46,27 @@ pub fn plateau(line: Str) -> Plateau? {
     highest: if rest.cut_text(" and ").1 is some(second) { thousandths(second) } else { lowest },
   }
 }
+
+// A refusal or a line of help is sentences too. Its only symbols are in the names of options and
+// fields, which have to be typed that way, and a short form such as 90s comes with what it's for.
+pub fn expect_sentences(line: Str) {
+  expect line[0] is 'A'..='Z' and line[line.size - 1] is '.' | '?'
+  words = line.split(' ').list()
+  for at, written in words {
+    word = if written.last_bytes(1) is "." | "," | "?" {
+      written[..written.size - 1]
+    } else {
+      written
+    }
+
+    expect not word.is_empty()
+    if not word[0].is_digit() {
+      expect word.bytes.all(byte => byte.is_letter() or "-_'".has(byte))
+    } else if word.to_float() is none {
+      expect words[at + 1] == "for"
+    } else if written == "1" and words[at - 1] != "line" {
+      expect not words[at + 1..].first_items(2)
+        .any(next => next.trim_suffix(".") is "places" | "degrees" | "seconds" | "milliliters")
+    }
+  }
+}

@@ -5,10 +5,12 @@ import cli
 import io
 import system
 import ./account
+import ./mistakes
 import ./options { Options }
 import ./setup
 import ./still
 import ./story { NoSuchEvent, Story }
+import ./units
 import ./vapor
 
 // Each failure holds its message, and has its own exit code.
@@ -34,7 +36,9 @@ fn print(lines: [Text]) {
   io.with_stdout(add => {
     for line in lines { add("{line}\n") }
   }) catch e {
-    fail Failure.output_lost("The account could not be written in full: {e}.")
+    fail Failure.output_lost(
+      "The account could not be written in full, because {mistakes.file_trouble(e.reason)}."
+    )
   }
 }
 
@@ -47,15 +51,17 @@ fn run() {
 
   chosen = cli.read<Options>("distill", prints_help: false) catch e {
     if e.reason is :help { return print(options.help.lines().map(line => "{line}")) }
-    fail Failure.bad_input("The command has a mistake: {e}.")
+    fail Failure.bad_input(mistakes.in_command(e))
   }
 
   lines = narrate(chosen) catch e {
     fail match e {
-      io.Error(error) => Failure.bad_input("The setup file can't be read: {error.unquoted()}.")
+      io.Error(error) => Failure.bad_input(
+        "The setup file can't be read, because {mistakes.file_trouble(error.reason)}."
+      )
       setup.Refused(refused) => Failure.bad_input(refused.reason)
       NoSuchEvent(missing) => Failure.bad_input(
-        "There is no event {missing.number}. The events are numbered from 1 to {missing.last}."
+        "There is no event {units.whole(missing.number)}. The events are numbered from 1 to {missing.last}."
       )
       still.Endless(_) => Failure.not_simulated("This distillation would take thousands of years.")
       vapor.Unsettled(_) =>

@@ -107,15 +107,89 @@ test "one event is told without the flasks, unless there are changes" with scena
 test "mistakes are refused, with nothing narrated" with scenarios {
   with_tool(() => {
     expect run_command("x")
-      == refused(2, "The setup file can't be read: x: no such file or folder.")
+      == refused(2, "The setup file can't be read, because there is no such file or folder.")
     expect run_command("empty")
       == refused(2, "On line 1 of the setup, the field liquids is needed.")
     expect run_command("cold") == refused(1, "This distillation would take thousands of years.")
-    expect run_command("simple --purity 50")
-      == refused(2, "The command has a mistake: --purity: has to be above 50 and below 100.")
+    expect run_command("simple --purity 50") == refused(
+      2,
+      "The option --purity takes from 50.1 to 99.9 percent, with at most 1 decimal place.",
+    )
     for mistake in ["--band 0", "--band 0.05", "--hold 0s", "--hold 1.5s", "--purity 100", "--x"] {
       result = run_command("simple {mistake}")
       expect result.exit_code == 2 and result.stdout == ""
+    }
+  })
+}
+
+fn expect_refused_in_sentences(arguments: Str) -> Text {
+  result = run_command(arguments)
+  expect result.exit_code == 2 and result.stdout == "" and result.stderr.lines().size == 1
+  listener.expect_sentences(result.stderr.trim())
+  result.stderr.trim()
+}
+
+test "each option in the help says what it takes, whatever is wrong with its value" with scenarios {
+  with_tool(() => {
+    for option in options.help.words().filter(word => word.starts_with("--")) {
+      for value in [
+        "",
+        "=",
+        " x",
+        " 250ms",
+        " 0.00001",
+        " 1e30",
+        " -99999999999999999999",
+        " --x",
+      ] {
+        said = expect_refused_in_sentences("simple {option}{value}")
+        expect said.starts_with("The option {option} takes ")
+      }
+    }
+  })
+}
+
+test "the range that a refusal gives is the one that's accepted" with scenarios {
+  set_time_limit(120s)
+  with_tool(() => {
+    for (option, finest) in [
+      ("--band", 100),
+      ("--purity", 100),
+      ("--change-at-degrees", 100),
+      ("--change-at-milliliters", 1),
+    ] {
+      said = expect_refused_in_sentences("simple {option} x")
+      low = listener.thousandths(listener.between(said, " from ", " to "))
+      high = listener.thousandths(listener.between(said, " to ", ","))
+      for value in [low - finest, low, high, high + finest] {
+        result = run_command("simple {option} {F64(value) / 1000.0}")
+        expect result.exit_code == if low <= value <= high { 0 } else { 2 }
+      }
+    }
+
+    example = listener.between(expect_refused_in_sentences("simple --hold 250ms"), "such as ", ".")
+    (typed, some(meaning)) = example.cut_text(" for ") else panic("it says what it's for")
+    expect run_command("simple --hold {typed} --detail full").stdout
+      .contains("Celsius for {meaning}.")
+  })
+}
+
+test "other mistakes in the command are told in sentences" with scenarios {
+  with_tool(() => {
+    for (arguments, said) in [
+      ("", "The command needs the name of one setup file."),
+      ("simple cold", "The command needs the name of one setup file."),
+      ("-", "The command needs the name of one setup file."),
+      ("a|b", "The setup file can't be read, because there is no such file or folder."),
+      (".", "The setup file can't be read, because it's a folder."),
+      ("simple --ban 1", "There is no option --ban. Did you mean --band?"),
+      ("simple -x", "There is no option -x. The option --help tells them all."),
+      ("simple --x|y|z", "One of the options is unknown. The option --help tells them all."),
+      ("simple -band 1", "The option --band has to begin with two dashes."),
+      ("--help=1", "The option --help takes nothing after it."),
+      ("simple --event -3", "There is no event minus 3. The events are numbered from 1 to 3."),
+    ] {
+      expect expect_refused_in_sentences(arguments) == said
     }
   })
 }
@@ -125,6 +199,7 @@ test "the help is in sentences" with scenarios {
     result = run_command("--help")
     expect result.exit_code == 0
     expect result.stdout.lines().all(line => line.ends_with(".") and not line.contains("  "))
+    for line in result.stdout.lines() { listener.expect_sentences(line) }
   })
 }
 

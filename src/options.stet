@@ -21,14 +21,14 @@ pub data Options {
 
 pub Options is cli.Cli { setup as "SETUP", detail as "--detail" }
 
-// These are no finer than the account's own numbers, so that it can say them exactly.
-type Band = Tenths where 0 < it <= 10_000, "has to be from 0.1 to 10000"
+// These are no finer than the account's own numbers, so that it can say them exactly. The
+// module mistakes has the words for each range.
+type Band = Tenths where 0 < it <= 10_000
 
-type Seconds = Duration
-  where it >= 1s and it == it.round_down(1s), "has to be 1 or more whole seconds"
+type Seconds = Duration where it >= 1s and it == it.round_down(1s)
 
-type Degrees = Tenths where -273 <= it <= 10_000, "has to be from minus 273 to 10000"
-type Milliliters = Thousandths where 0 < it <= 1_000_000, "has to be from 0.001 to 1000000"
+type Degrees = Tenths where -273 <= it <= 10_000
+type Milliliters = Thousandths where 0 < it <= 1_000_000
 
 pub fn Options.steadiness(self) -> Steadiness {
   // A band is given in tenths of a degree, and kept in thousandths.

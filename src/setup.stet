@@ -1,6 +1,7 @@
 // Reads the tutor's file, and refuses a setup that can't be distilled.
 import json { Json }
 import unicode
+import ./mistakes
 import ./names { Name }
 import ./units { Volume }
 import ./vapor { Curve, kelvin_at_zero_celsius }
@@ -21,14 +22,14 @@ pub data Setup {
 pub type Stages = Int where it >= 0, "can't be negative", it <= 1000, "can't be more than 1000"
 pub type Watts = Positive where it <= 1_000_000.0, "can't be more than 1000000 watts"
 pub type Positive = F64 where 0.0 < it < F64.infinity(), "must be above 0"
-pub type LeavePercent = Int where 1 <= it <= 99, "must be a whole number from 1 to 99"
+pub type LeavePercent = Int where 1 <= it <= 99, "must be a whole number from 1 to 99 percent"
 
 // Even water stops boiling at about 22,000 kilopascals, its critical pressure.
 pub type Kilopascals = F64
   where 1e-6 <= it <= 25_000.0, "must be from 0.000001 to 25000 kilopascals"
 
 pub type ReturnedPercent = F64
-  where 0.0 <= it < 100.0, "must be at least 0 and below 100, or nothing would be collected"
+  where 0.0 <= it < 100.0, "must be at least 0 and below 100 percent, or nothing would be collected"
 
 // A setup's failure, as one or two sentences for the tutor.
 pub data Refused { reason: Text }
@@ -67,7 +68,7 @@ table AntoineUnits | kilopascals: F64 | reading_at_zero_celsius: F64 {
 type Density = F64 where 0.01 <= it <= 25.0, "must be from 0.01 to 25 grams per milliliter"
 type MolarMass = F64 where 2.0 <= it <= 5000.0, "must be from 2 to 5000 grams per mole"
 
-type Milliliters = F64 where 0.001 <= it <= 1_000_000.0, "must be from 0.001 to 1000000"
+type Milliliters = F64 where 0.001 <= it <= 1_000_000.0, "must be from 0.001 to 1000000 milliliters"
 
 type WrittenName = Text
   where is_one_line(it), "must be one line of text that isn't blank",
@@ -105,20 +106,28 @@ fn explain(error: json.Error, source: [u8]) -> Text {
     "In the setup"
   }
 
-  field = error.path.cut_last('.').1 else error.path
   reason = "{error.reason}"
   if error.cause is :not_json { return "{place}, the text isn't valid JSON." }
 
   // The reason for an unknown field repeats its place, and may end with a suggestion.
-  if reason.cut_text("isn't allowed here").1 is some(rest) {
-    return "{place}, the field {field} isn't allowed here{if rest.is_empty() { "." } else { rest }}"
+  if reason.cut_last_text("isn't allowed here").1 is some(rest) {
+    return "{place}, {field_at(error.path)} isn't allowed here{if rest.is_empty() { "." } else { rest }}"
   }
 
-  if field.is_empty() {
-    "{place}, the text {reason}."
+  subject = if error.path.is_empty() {
+    "the text"
+  } else if error.path.starts_with("liquids[") and not error.path.has('.') {
+    "each liquid"
   } else {
-    "{place}, the field {field} {reason}."
+    field_at(error.path)
   }
+
+  "{place}, {subject} {reason}."
+}
+
+fn field_at(path: Str) -> Text {
+  field = path.cut_last('.').1 else path
+  if mistakes.is_plain(field) { "the field {field}" } else { "a field" }
 }
 
 fn LiquidEntry.liquid(self, system: AntoineUnits, kilopascals: F64) -> Liquid {

@@ -1,3 +1,4 @@
+import ./listener
 import ./samples
 
 fn read_changed(from: Str, to: Str) -> Setup {
@@ -34,7 +35,7 @@ test "a mistake in a field is refused with its line" {
     == "On line 2 of the setup, the field stages can't be negative."
   expect refusal(`"watts": 50`, `"watts": 0`)
     == "On line 3 of the setup, the field watts must be above 0."
-  expect refusal(`: 80,`, `: 100,`).ends_with("below 100, or nothing would be collected.")
+  expect refusal(`: 80,`, `: 100,`).ends_with("below 100 percent, or nothing would be collected.")
   expect refusal(`"watts": 50,`, "") == "On line 1 of the setup, the field watts is needed."
   expect refusal(`"watts"`, `"wats"`)
     == "On line 3 of the setup, the field wats isn't allowed here. Did you mean watts?"
@@ -45,9 +46,63 @@ test "a mistake in a field is refused with its line" {
   expect refusal(`"watts": 50,`, `"watts": 50`)
     == "On line 4 of the setup, the text isn't valid JSON."
   expect refusal(`"milliliters": 60`, `"milliliters": 0`)
-    == "On line 13 of the setup, the field milliliters must be from 0.001 to 1000000."
+    == "On line 13 of the setup, the field milliliters must be from 0.001 to 1000000 milliliters."
   expect refusal(`"toluene"`, each(`" "`, `"two\nlines"`))
     == "On line 13 of the setup, the field name must be one line of text that isn't blank."
+}
+
+test "a refusal doesn't repeat symbols from the file" {
+  expect refusal(`"watts"`, each(`"color  | (x)"`, `""`) + `: 1, "watts"`)
+    == "On line 3 of the setup, a field isn't allowed here."
+  expect refusal(`"liquids": [`, `"liquids": [3,`)
+    == "On line 6 of the setup, each liquid must be an object."
+}
+
+const fields = [
+  "stages", "watts", "returned_percent", "antoine_units", "liquids", "name", "milliliters",
+  "grams_per_milliliter", "grams_per_mole", "antoine", "a", "b", "c",
+]
+
+const odd_values = [
+  "null",
+  "true",
+  "-1",
+  "0",
+  "1.5",
+  "1e30",
+  "1e999",
+  "99999999999999999999",
+  `""`,
+  `"a  |"`,
+  `"\ud800"`,
+  "[]",
+  "[[]]",
+  "[null]",
+  `{}`,
+  `{"a |": 1, "a |": 2}`,
+  `{"a.b": 1}`,
+  "nan",
+]
+
+test "any field with any odd value is refused in sentences, or accepted" {
+  field = each(fields)
+  source = samples.benzene_toluene_file.utf8_lossy()
+  (before, some(rest)) = source.cut_text("\"{field}\": ") else panic("the example has it")
+  value_size = match field {
+    "liquids" => (rest.find_last(']') else panic("it ends")) + 1
+    "antoine" => rest.find_or_end('}') + 1
+    else => rest.find_in(ascii_set(", ")) else panic("it ends")
+  }
+
+  _ = read("{before}\"{field}\": {each(odd_values)}{rest[value_size..]}") catch e {
+    listener.expect_sentences(e.reason)
+  }
+}
+
+test "any odd name of a field is refused in sentences" (name: Text) {
+  place = each(`"watts"`, `"milliliters"`, `"b"`)
+  twice = "{json.encode(name)}: 1, ".repeat(2)
+  listener.expect_sentences(refusal(place, twice + place))
 }
 
 test "a name with symbols is refused, and extra spaces are dropped" {

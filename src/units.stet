@@ -41,6 +41,8 @@ fn number(thousandths: Int) -> Text {
   if thousandths < 0 { "minus {digits}" } else { digits }
 }
 
+pub fn whole(count: Int) -> Text { "{count}".replace("-", "minus ") }
+
 pub type Thousandths = Decimal(3)
 
 // Writes a count of thousandths of a unit, without rounding it.

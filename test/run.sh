@@ -27,5 +27,10 @@ diff "$project/test/benzene-toluene.txt" out
 expect_exit 2 "$PROGRAM" missing
 expect_text err 'no such file or folder'
 
+if [ -w /dev/full ]; then
+  expect_exit 3 sh -c '"$0" --help > /dev/full' "$PROGRAM"
+  expect_text err 'The account could not be written in full, because the disk is full.'
+fi
+
 expect_exit 0 "$PROGRAM" --help
 expect_text out 'simulates a distillation'
