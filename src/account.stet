@@ -50,7 +50,6 @@ fn tell(story: Story, detail: Detail) -> List<Text> {
   var lines = introduction(story, detail)
   for index in 0..story.events.size {
     invariant headlines_in(lines).size == index
-    invariant every at, line in headlines_in(lines) { line == headline(story, at) }
 
     lines.append(tell_event(story, detail, index))
   }

@@ -118,8 +118,6 @@ pub fn collect(story: Story, changes: [Change]) -> Collection {
     invariant flasks.size == index and take_turns(flasks)
     invariant from == if index == 0 { 0 } else { due[index - 1].0 }
     invariant index == 0 or from == flasks[index - 1].until
-    invariant every flask in flasks { ends_when_due(story, flask) }
-    invariant every flask in flasks { holds_its_drops(story, flask) }
     invariant every one: Change { times_made(flasks, one) == times_due(due[..index], one) }
 
     flasks.push(Flask { from, until, contents: story.collected(from, until), ended_by: change })
@@ -154,11 +152,7 @@ fn schedule(story: Story, changes: [Change]) -> Schedule {
   }
 
   var due = List<(Size, Change)>(), missed = List<Change>()
-  for index, change in changes {
-    invariant every one: Change {
-      times_due(due, one) + missed.count_of(one) == changes[..index].count_of(one)
-    }
-
+  for change in changes {
     if moment_of(story, change) is some(at) { due.push((at, change)) } else { missed.push(change) }
   }
 

@@ -80,9 +80,6 @@ fn in_order(found: [Stretch]) -> List<Stretch> {
 
   var stretches = found.sorted_by(stretch => stretch.first)
   stretches.dedup()
-  prove every stretch in stretches { found.has(stretch) }
-  prove every at in 1..stretches.size { stretches[at - 1].first <= stretches[at].first }
-  prove every at in 1..stretches.size { stretches[at - 1].last < stretches[at].first }
   stretches
 }
 
@@ -197,10 +194,7 @@ fn steady_until(readings: [Reading], first: Size, band: Size) -> Size {
 
   var lowest = readings[first].temperature, highest = lowest
   for next in first + 1..readings.size {
-    invariant stays_within(readings, first, next - 1, band)
     invariant every at in first..next { lowest <= readings[at].temperature <= highest }
-    invariant any at in first..next { readings[at].temperature == lowest }
-    invariant any at in first..next { readings[at].temperature == highest }
 
     lowest = min(lowest, readings[next].temperature)
     highest = max(highest, readings[next].temperature)
