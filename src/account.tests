@@ -50,8 +50,12 @@ test "the thermometer reads what I'm told, all the time that a plateau is said t
 ) {
   steadiness = Steadiness { band: tenths * 100, hold: 1s * seconds }
   story = Story.new(experiment.setup(), steadiness, 95, steps_per_percent: 2)
+  lines = tell(story, :short)
+  plateaus = lines.filter_map(line => listener.plateau(line))
+  expect plateaus.is_empty() == lines.any(line => line.contains(" no plateau"))
+
   var free_from = 0s
-  for plateau in tell(story, :short).filter_map(line => listener.plateau(line)) {
+  for plateau in plateaus {
     expect plateau.start >= free_from
     free_from = plateau.start + plateau.length
     for sample in story.samples {
@@ -161,6 +165,54 @@ test "a fall is told as one" {
   event = Event { at: 0, kind: :fall(Stretch { first: 0, last: 1 }) }
   expect what_happens(story_of(samples.benzene_toluene()), event)
     .starts_with("A fall begins. The thermometer sinks from 80.2 to ")
+}
+
+// Made-up liquids whose curves cross. Once the pot is hot, the steep one comes over first.
+const crossing = """
+  \{"stages": 10, "watts": 1700, "returned_percent": 99.99, "antoine_units": "mmhg_celsius", "liquids": [
+    \{"name": "steep", "milliliters": 36, "grams_per_milliliter": 0.47, "grams_per_mole": 440,
+      "antoine": \{"a": 44.3, "b": 11100, "c": 64}},
+    \{"name": "flat", "milliliters": 17000, "grams_per_milliliter": 0.064, "grams_per_mole": 920,
+      "antoine": \{"a": 3.99, "b": 1806, "c": 1544}},
+    \{"name": "heavy", "milliliters": 340, "grams_per_milliliter": 2.6, "grams_per_mole": 265,
+      "antoine": \{"a": 4.82, "b": 5900, "c": 230}}]}
+  """
+
+test "a fall is told from its own start, and passes its halfway mark part way down" {
+  story = Story.new(setup.read(crossing), usual, 95, steps_per_percent: 30)
+  index = story.events.find_where(event => event.kind is :fall(_)) else panic("there is a fall")
+  :fall(stretch) = story.events[index].kind else panic("it was just found")
+  (top, bottom) = (story.samples[stretch.first], story.samples[stretch.last])
+  [first_line, _, _, halfway_line, ..] =
+    tell_event(story, :full, index) else panic("it's told in full")
+  expect_reading(listener.between(first_line, "sinks from ", " to "), top)
+  expect_reading(listener.between(first_line, " to ", " in "), bottom)
+
+  middle = (top.thermometer + bottom.thermometer) / 2
+  passing = story.samples[stretch.first..].first_where(sample => sample.thermometer <= middle)
+    else panic("it falls that far")
+  expect halfway_line
+    == "The thermometer passes the halfway mark, {degrees(middle)}, at {duration(passing.time)}."
+}
+
+test "a flask is told with its own change, and the readings of its own drops" {
+  story = story_of(samples.benzene_toluene())
+  collection = flasks.collect(story, [:at_temperature(90_100), :at_time(2h + 1s)])
+  lines = tell_flasks(story, :full, collection)
+  expect lines[0]
+    == "The run ends before the clock reaches 2 hours 1 second, so that flask change is not made."
+  expect lines[1].contains(", when the thermometer reaches 90.1 degrees Celsius. ")
+
+  // The drop that sets off the change goes into the second flask.
+  change = collection.flasks[0].until
+  expect_reading(listener.between(lines[2], " and ", " Celsius"), story.samples[change - 1])
+  expect_reading(listener.between(lines[5], "between ", " and "), story.samples[change])
+}
+
+test "a liquid is named from the share that rounds to a tenth of a percent" {
+  story = story_of(samples.benzene_toluene())
+  expect mixture(story, [0.0006, 0.9994]) == "99.9 percent toluene and 0.1 percent benzene"
+  expect mixture(story, [0.0004, 0.9996]) == "more than 99.9 percent toluene"
 }
 
 // Whether `longer` is `shorter` with lines added.

@@ -58,6 +58,18 @@ test "events at the same moment keep a sensible order" {
   ]
 }
 
+test "the main liquid doesn't change for a lead of one millionth" {
+  var taken = samples_of([
+    Drop { degrees: 0, first: 12, second: 8 },
+    Drop { degrees: 0, first: 8, second: 8 },
+  ])
+  taken[1].log_drop = [0.4.ln(), 0.400001.ln(), 0.199999.ln()]
+  expect find(taken, usual, 95).map(event => event.kind) == [:start, :end]
+
+  taken[1].log_drop = [0.4.ln(), 0.400002.ln(), 0.199998.ln()]
+  expect find(taken, usual, 95).map(event => event.kind) == [:start, :takes_over(1), :end]
+}
+
 test "a move within the band isn't a rise, and a fall isn't called one" {
   expect events_of([(60, 70.0), (61, 70.0)]) == [(0, :start), (1, :end)]
   expect events_of([(60, 70.0), (58, 70.0)])[1] == (0, :fall(Stretch { first: 0, last: 1 }))

@@ -51,6 +51,25 @@ test "a mistake in a field is refused with its line" {
     == "On line 13 of the setup, the field name must be one line of text that isn't blank."
 }
 
+test "every number of the still is read as it's given" {
+  setup = read_changed(`"stages": 8`, `"stages": 1000, "leave_percent": 99, "kilopascals": 84.5`)
+  expect (setup.stages, setup.leave_percent, setup.kilopascals) == (1000, 99, 84.5)
+  expect (setup.watts, setup.returned_percent) == (50.0, 80.0)
+}
+
+test "what can't be so in any units is refused" {
+  expect refusal(`"stages"`, `"leave_percent": ` + each("0", "100") + `, "stages"`)
+    == "On line 2 of the setup, the field leave_percent must be a whole number from 1 to 99 percent."
+  expect refusal(`: 80,`, `: -1,`).contains("returned_percent must be at least 0")
+  expect refusal("1344.8", each("0", "-1344.8"))
+    == "On line 15 of the setup, the field b must be above 0."
+
+  // This one would boil below absolute zero.
+  expect refusal("219.482", "610")
+    == "The constants for toluene give no believable boiling point at this pressure."
+  expect read("[]") fails Refused { reason: "On line 1 of the setup, the text must be an object." }
+}
+
 test "a refusal doesn't repeat symbols from the file" {
   expect refusal(`"watts"`, each(`"color  | (x)"`, `""`) + `: 1, "watts"`)
     == "On line 3 of the setup, a field isn't allowed here."

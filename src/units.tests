@@ -58,6 +58,11 @@ test "no share is rounded to nothing or to everything" {
   expect percent(0.9996) == "more than 99.9 percent"
 }
 
+test "a number from the setup is repeated with its unit" {
+  expect as_given(1.0, "watt") == "1 watt"
+  expect as_given(1e-6, "kilopascal") == "0.000001 kilopascals"
+}
+
 test "a list ends with and" {
   expect listed(["a"]) == "a"
   expect listed(["a", "b"]) == "a and b"
