@@ -71,8 +71,19 @@ fn tell_event(story: Story, detail: Detail, index: Size) -> List<Text> {
   [headline(story, index)] + more
 }
 
+spec fn is_about_no_plateau(line: Text) -> Bool { line.starts_with("The thermometer ") }
+
 fn introduction(story: Story, detail: Detail) -> List<Text> {
   claim announces_nothing(result)
+
+  // It says that there's no plateau just when none is told.
+  claim result.any(line => is_about_no_plateau(line))
+    != story.events.any(event => event.kind is :plateau(_))
+  claim every line in result {
+    if line.starts_with("The thermometer never ") {
+      plateaus.never_steady(story.readings(), story.steadiness)
+    }
+  }
 
   poured = story.setup.liquids.map(liquid => "{volume(liquid.volume)} of {liquid.name}")
   var lines: List<Text> = ["The pot starts with {listed(poured)}."]
@@ -87,7 +98,7 @@ fn introduction(story: Story, detail: Detail) -> List<Text> {
 // A stretch that isn't a plateau may still be steady: it may be too close to the hold to call, or
 // be part of an even climb.
 fn no_plateau(story: Story) -> Text {
-  claim result.starts_with("The thermometer ")
+  claim is_about_no_plateau(result)
   claim result.starts_with("The thermometer never ")
     == plateaus.never_steady(story.readings(), story.steadiness)
 
@@ -100,6 +111,7 @@ fn no_plateau(story: Story) -> Text {
 
 fn conditions(story: Story) -> List<Text> {
   claim announces_nothing(result)
+  claim every line in result { not is_about_no_plateau(line) }
 
   setup = story.setup
   var lines: List<Text> = [

@@ -24,6 +24,10 @@ fn narrate(chosen: Options) -> List<Text> {
       and steps == still.default_steps_per_percent
   }
 
+  claim before account.answer(_, detail, event, changes) {
+    detail == chosen.detail and event == chosen.event and changes == chosen.changes()
+  }
+
   story = Story.new(setup.read(io.read(chosen.setup.path())), chosen.steadiness(), chosen.purity)
   account.answer(story, chosen.detail, chosen.event, chosen.changes())
 }

@@ -295,7 +295,8 @@ test "the thermometer isn't said never to stay as long as a plateau was said to"
   files: [(Str, [u8])] = [("setup", samples.benzene_toluene_file)]
   scenarios.run(main, autostart: false, files: files, () => {
     // It's a little short of the second that it's rounded to.
-    expect run_command("setup --hold 20m").stdout.contains("Celsius for 20 minutes 1 second.")
+    told = run_command("setup --hold 20m").stdout
+    expect told.contains("Celsius for 20 minutes 1 second.") and not told.contains(" no plateau")
     expect run_command("setup --hold 20m1s").stdout.lines()[2]
       == "The thermometer has no pause that clearly stays within a band of 1 degree Celsius for 20 minutes 1 second, so no plateau is told."
     expect run_command("setup --hold 20m2s").stdout.lines()[2]
