@@ -303,3 +303,22 @@ test "the thermometer isn't said never to stay as long as a plateau was said to"
       == "The thermometer never stays within a band of 1 degree Celsius for 20 minutes 2 seconds, so there is no plateau."
   })
 }
+
+// A tiny run. The last trace of chloroform leaves the pot part way up the last rise.
+const microscale = """
+  \{"stages": 5, "watts": 0.00005, "returned_percent": 50, "antoine_units": "mmhg_celsius",
+  "liquids": [
+    \{"name": "chloroform", "milliliters": 0.001, "grams_per_milliliter": 1.489,
+      "grams_per_mole": 119.38, "antoine": \{"a": 6.4934, "b": 929.44, "c": 196.03}},
+    \{"name": "toluene", "milliliters": 0.002, "grams_per_milliliter": 0.867,
+      "grams_per_mole": 92.14, "antoine": \{"a": 6.95464, "b": 1344.8, "c": 219.482}},
+    \{"name": "xylene", "milliliters": 0.002, "grams_per_milliliter": 0.861,
+      "grams_per_mole": 106.17, "antoine": \{"a": 6.99052, "b": 1453.43, "c": 215.307}}]}
+  """
+
+test "a tiny run has no plateau where a liquid's last trace boils away" with scenarios {
+  set_time_limit(120s)
+  expect_told(microscale, "--band 0.1 --event 7", [
+    "Event 7 comes at 10 hours 20 minutes 12 seconds. A rise begins. The thermometer climbs from 122.1 to 138 degrees Celsius in 7 hours 14 minutes 49 seconds.",
+  ])
+}
