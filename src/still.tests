@@ -79,3 +79,32 @@ test "a liquid that has boiled away is in no stage" {
   expect stages.size == 6
   expect stages.all(level => level.shares[0] == 0.0 and level.shares[2] > 0.999)
 }
+
+// Plateaus are chosen on the unrounded curve, where even a very small kink can pass for a pause.
+test "the thermometer's curve is the same for microliters as for liters" (experiment: Experiment) {
+  var tiny = experiment.setup(), large = experiment.setup()
+  for at in 0..tiny.liquids.size {
+    tiny.liquids[at].volume = (at + 1) * units.microliter
+    large.liquids[at].volume = (at + 1) * 1000 * units.milliliter
+  }
+
+  expected = run(large, 2)
+  for at, sample in run(tiny, 2) {
+    expect sample.exact.celsius.is_near(expected[at].exact.celsius, 1e-5)
+  }
+}
+
+type Volatility = Int where 8 <= it <= 20
+
+test "a liquid stays in the drops until it's far too little to move the thermometer" (
+  size: samples.Portion,
+  volatility: Volatility,
+) {
+  // The light liquid fades gradually, so its last share shows how much was ignored after that.
+  var setup = Setup { ..samples.benzene_toluene(), stages: 0, leave_percent: 1 }
+  heavy = setup.liquids[1].curve
+  setup.liquids[0].curve = Curve { ..heavy, a: heavy.a + F64(volatility).ln() }
+  for edit liquid in setup.liquids { liquid.volume = size.microliters * units.microliter }
+  shares = run(setup, 10).map(sample => sample.drop_shares()[0])
+  expect shares.any(share => 0.0 < share < 1e-10)
+}
