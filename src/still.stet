@@ -21,6 +21,10 @@ pub data Endless {}
 // A step is a ten-thousandth of what was poured in, whatever the size of a real drop.
 pub const default_steps_per_percent = 100
 
+// A liquid has boiled away when less than this share of a drop is left. Leaving it out any sooner
+// would put a kink in the thermometer's curve, which could pass for a pause.
+const negligible_share = 1e-12
+
 pub fn Sample.reading(self) -> Reading {
   Reading { time: @time, temperature: @thermometer, exact: @exact }
 }
@@ -49,7 +53,7 @@ pub fn run(setup: Setup, steps_per_percent: Int = default_steps_per_percent) -> 
   var left = setup.liquids.map(liquid => liquid.volume)
   var samples = List<Sample>(), seconds = 0.0
   for _ in 0..=(100 - setup.leave_percent) * steps_per_percent {
-    present = places_of_present(left)
+    present = places_above(stock, negligible_share * drop_size)
     separation = column_for(setup, present).separate(
       vapor.log_shares(present.map(at => stock[at].ln())),
       drop_size / present.sum(at => stock[at]),
@@ -78,7 +82,7 @@ pub fn run(setup: Setup, steps_per_percent: Int = default_steps_per_percent) -> 
 
 // The column's stages at a sample, from the top down.
 pub fn levels(setup: Setup, sample: Sample) -> List<Level> {
-  present = places_of_present(sample.left)
+  present = places_above(sample.log_drop, -F64.infinity())
   column_for(setup, present).levels(present.map(at => sample.log_drop[at])).map(level => {
     Level { ..level, shares: spread(level.shares, present, sample.left.size, 0.0) }
   })
@@ -91,11 +95,11 @@ pub fn temperature(celsius: F64) -> Temperature {
   Temperature.of(thousandths) else panic("it's between the boiling points, which were checked")
 }
 
-// A liquid that has boiled away has no logarithm, so the column leaves it out.
-fn places_of_present(left: [Volume]) -> List<Int> {
-  List.filled_by(left.size, at => at).filter(at => left[at] > 0)
+fn places_above(amounts: [F64], least: F64) -> List<Int> {
+  List.filled_by(amounts.size, at => at).filter(at => amounts[at] > least)
 }
 
+// A liquid that has boiled away has no logarithm, so the column leaves it out.
 fn column_for(setup: Setup, present: [Int]) -> Column {
   Column.new(setup, present.map(at => setup.liquids[at]))
 }
