@@ -80,6 +80,16 @@ test "flask changes add their results, and leave the events as they were" with s
   })
 }
 
+test "changes at one moment are told in the order of their events" with scenarios {
+  with_tool(() => {
+    told = run_command("simple --event 1 --change-at-event 2 --change-at-event 1").stdout
+    expect told.lines()[1..3] == [
+      "Flask 1 is changed at the start, when event 1 comes. It holds nothing.",
+      "Flask 2 is changed at the start, when event 2 comes. It holds nothing.",
+    ]
+  })
+}
+
 test "the printed events are the same at every level, whatever flasks are changed" with scenarios {
   with_tool(() => {
     headlines = event_lines(run_command("simple").stdout)
