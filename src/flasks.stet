@@ -58,6 +58,21 @@ spec fn ends_when_due(story: Story, flask: Flask) -> Bool {
   is_first_due(story, change, flask.until)
 }
 
+// Whether one change waits for less than another of its own kind.
+spec fn is_sooner(one: Change, other: Change) -> Bool {
+  match (one, other) {
+    (:at_event(first), :at_event(second)) => first < second
+    (:at_temperature(first), :at_temperature(second)) => first < second
+    (:at_time(first), :at_time(second)) => first < second
+    (:at_volume(first), :at_volume(second)) => first < second
+    else => false
+  }
+}
+
+spec fn ends_sooner(one: Flask, other: Flask) -> Bool {
+  one.ended_by is some(first) and other.ended_by is some(second) and is_sooner(first, second)
+}
+
 spec fn take_turns(flasks: [Flask]) -> Bool {
   every at, flask in flasks {
     flask.from == if at == 0 { 0 } else { flasks[at - 1].until }
@@ -97,6 +112,13 @@ pub fn collect(story: Story, changes: [Change]) -> Collection {
 
   claim if succeeds {
     every change in result.missed { is_never_due(story, change) }
+  }
+
+  // She never hears of a later event, reading, time or total before an earlier one.
+  claim if succeeds {
+    every at, flask in result.flasks {
+      every earlier in 0..at { not ends_sooner(flask, result.flasks[earlier]) }
+    }
   }
 
   // Each flask takes over from the one before it, and holds its own drops.
