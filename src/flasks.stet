@@ -139,6 +139,7 @@ pub fn collect(story: Story, changes: [Change]) -> Collection {
 
     invariant flasks.size == index and take_turns(flasks)
     invariant from == if index == 0 { 0 } else { due[index - 1].0 }
+    invariant every at, flask in flasks { flask.ended_by == some(due[at].1) }
     invariant index == 0 or from == flasks[index - 1].until
     invariant every one: Change { times_made(flasks, one) == times_due(due[..index], one) }
 
@@ -173,13 +174,45 @@ fn schedule(story: Story, changes: [Change]) -> Schedule {
     }
   }
 
+  claim if succeeds {
+    every at, one in result.due {
+      every earlier in 0..at { not is_sooner(one.1, result.due[earlier].1) }
+    }
+  }
+
   var due = List<(Size, Change)>(), missed = List<Change>()
   for change in changes {
     if moment_of(story, change) is some(at) { due.push((at, change)) } else { missed.push(change) }
   }
 
-  due.sort_by(((at, _)) => at)
+  due.sort_by(((at, change)) => (at, rank(change)))
+  prove every at, one in due {
+    every earlier in 0..at { not is_sooner(one.1, due[earlier].1) }
+  } by {
+    due_in_order(story, one, due[earlier])
+  }
+
   Schedule { due, missed }
+}
+
+// A change that waits for less is due no later, and goes first in a tie.
+proof fn due_in_order(story: Story, one: (Size, Change), other: (Size, Change)) {
+  require is_first_due(story, one.1, one.0), is_first_due(story, other.1, other.0)
+  claim if is_sooner(one.1, other.1) { one.0 <= other.0 and rank(one.1) < rank(other.1) }
+
+  prove every later in 0..story.events.size {
+    every earlier in 0..=later { story.events[earlier].at <= story.events[later].at }
+  }
+}
+
+// Changes that fall on one sample go by their kind, and then by what they wait for.
+fn rank(change: Change) -> (Int, Int) {
+  match change {
+    :at_event(number) => (0, number)
+    :at_temperature(mark) => (1, mark)
+    :at_time(time) => (2, time.micros())
+    :at_volume(volume) => (3, volume)
+  }
 }
 
 // The first sample at which a change is due. The thermometer and the clock are read as they're
