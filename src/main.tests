@@ -90,6 +90,20 @@ test "changes at one moment are told in the order of their events" with scenario
   })
 }
 
+test "a volume that's missed only by rounding is explained" with scenarios {
+  // This run collects 9.96 milliliters.
+  setup = simple.replace(`"milliliters": 60`, `"milliliters": 59.6`)
+  files: [(Str, [u8])] = [("setup", setup)]
+  scenarios.run(main, autostart: false, files: files, () => {
+    told = run_command("setup --event 1 --change-at-milliliters 10").stdout.lines()
+    expect told[1]
+      == "The run ends before the total collected reaches 10 milliliters, so that flask change is not made. The total falls just short, though it rounds up to 10 milliliters."
+    expect told[2].starts_with(
+      "Flask 1 stays until the heat is turned off. It holds 10 milliliters,"
+    )
+  })
+}
+
 test "the printed events are the same at every level, whatever flasks are changed" with scenarios {
   with_tool(() => {
     headlines = event_lines(run_command("simple").stdout)
