@@ -144,6 +144,35 @@ test "I hear when each flask was changed and what it holds, or that the moment n
   expect lines[lines.size - 1].starts_with("The pot is left with {units.volume(in_pot)}, ")
 }
 
+type Microliters = Int where 1 <= it <= 5000
+
+test "I'm never just told that the run fell short of a number that I heard it reach" (
+  experiment: Experiment,
+  poured: Microliters,
+) {
+  var setup = experiment.setup()
+  setup.liquids[0].volume = poured * units.microliter
+  story = story_of(setup)
+  [.., ending, flask, _] = answer(story, :short, none, []) else panic("they're always told")
+  time = listener.time(listener.between(ending, " comes at ", "."))
+  reading = listener.thousandths(listener.between(ending, " turned off at ", ","))
+  expect missed_lines(story, [:at_time(time), :at_temperature(reading)]) == []
+
+  heard = listener.between(flask, "It holds ", ",")
+  microliters = listener.thousandths(heard) / if heard.contains("microliter") { 1000 } else { 1 }
+  for asked in microliters - 60..=microliters + 60 {
+    if asked < 1 { continue }
+    for line in missed_lines(story, [:at_volume(asked * units.microliter)]) {
+      expect line.ends_with(" rounds up to {heard}.") == (asked <= microliters)
+    }
+  }
+}
+
+fn missed_lines(story: Story, changes: [Change]) -> List<Text> {
+  tell_flasks(story, :short, flasks.collect(story, changes))
+    .filter(line => line.starts_with("The run ends before "))
+}
+
 test "a single liquid has one plateau at one temperature" {
   var setup = samples.benzene_toluene()
   setup.liquids.truncate(1)
