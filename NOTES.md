@@ -46,7 +46,8 @@
   The drop that sets off a change goes into the new flask.
 - Flask changes are made in the order of time. A temperature or a time is reached when it would be
   spoken, which is to a tenth of a degree or to a second. A volume isn't rounded like that, and is
-  reached when the total is within a millionth of it.
+  reached when the total is within a millionth of it. If it's missed though the total rounds up to it
+  or beyond, I'm told so.
 - Changes that fall on one step go in this order: by event, by temperature, by time, by volume. Those
   of one kind go from the lowest number up, however they were typed.
 - A change at the start, at the end or at the moment of another leaves a flask empty, and that's

@@ -240,7 +240,7 @@ fn tell_flasks(story: Story, detail: Detail, collection: Collection) -> List<Tex
   claim announces_nothing(result)
 
   var lines = collection.missed.map(change => {
-    "The run ends before {condition(change)}, so that flask change is not made."
+    "The run ends before {condition(change)}, so that flask change is not made.{near_miss(story, change)}"
   })
 
   for index, flask in collection.flasks {
@@ -248,6 +248,16 @@ fn tell_flasks(story: Story, detail: Detail, collection: Collection) -> List<Tex
   }
 
   lines + ["The pot is left with {contents(story, story.samples[story.samples.size - 1].left)}."]
+}
+
+// A volume has to be really reached, so the total that she hears may seem to be enough.
+fn near_miss(story: Story, missed: Change) -> Text {
+  total = story.collected(0, story.samples.size - 1).sum()
+  if missed is :at_volume(asked) and asked <= units.to_spoken_volume(total) {
+    " The total falls just short, though it rounds up to {volume(total)}."
+  } else {
+    ""
+  }
 }
 
 fn tell_flask(story: Story, detail: Detail, number: Int, flask: Flask) -> List<Text> {

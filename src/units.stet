@@ -35,6 +35,12 @@ pub fn to_second(time: Duration) -> Duration {
   (time + 500ms).round_down(1s)
 }
 
+// The volume as it's spoken, which is to a tenth of a milliliter, or below 1 to a microliter.
+pub fn to_spoken_volume(amount: Volume) -> Volume {
+  unit = if amount < milliliter { microliter } else { milliliter / 10 }
+  nearest(amount, unit) * unit
+}
+
 // Writes a count of thousandths with no needless zeros, as in "64.5" or "minus 3".
 fn number(thousandths: Int) -> Text {
   digits = Thousandths.units(thousandths.abs()).text().without_trailing_zeros()
@@ -63,10 +69,10 @@ pub fn degrees(temperature: Temperature) -> Text {
 pub fn bare_degrees(temperature: Temperature) -> Text { number(to_tenth(temperature)) }
 
 pub fn volume(amount: Volume) -> Text {
-  microliters = nearest(amount, microliter)
+  microliters = to_spoken_volume(amount) / microliter
   if microliters == 0 { return "less than 1 microliter" }
   if microliters < 1000 { return microliters.with_noun("microliter") }
-  exactly(nearest(amount, milliliter / 10) * 100, "milliliter")
+  exactly(microliters, "milliliter")
 }
 
 pub fn duration(time: Duration) -> Text {
