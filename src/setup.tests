@@ -133,6 +133,11 @@ test "a name with symbols is refused, and extra spaces are dropped" {
   expect read(twins) fails Refused { reason: "Two liquids are named a b." }
 }
 
+test "a name that was pasted with a no-break space or hyphen is accepted" {
+  expect read_changed("toluene", "methyl\u{a0}benzene").liquids[1].name == "methyl benzene"
+  expect read_changed("toluene", "p\u{2011}xylene").liquids[1].name == "p\u{2011}xylene"
+}
+
 test "liquids that can't be distilled together are refused" {
   expect refusal(`"toluene"`, `"Benzene "`) == "Two liquids are named Benzene."
   expect refusal(`"milliliters": 60`, `"milliliters": 1000000`)
