@@ -138,6 +138,18 @@ test "a name that was pasted with a no-break space or hyphen is accepted" {
   expect read_changed("toluene", "p\u{2011}xylene").liquids[1].name == "p\u{2011}xylene"
 }
 
+test "whatever character is in a name, it's accepted or the reason that's given is true" {
+  for code in u32(0)..=0x3000 {
+    c = Char.of(code) else panic("it's below the surrogates")
+    said = refusal(`"toluene"`, json.encode("a{c}b"))
+    is_line_break = code is 10..=13 | 0x85 | 0x2028 | 0x2029
+    expect said.ends_with(" must be one line of text that isn't blank.") == is_line_break
+
+    is_hyphen = code is 0x2d | 0x2010 | 0x2011
+    if is_hyphen or (c.is_space() and not is_line_break) { expect said == "accepted" }
+  }
+}
+
 test "liquids that can't be distilled together are refused" {
   expect refusal(`"toluene"`, `"Benzene "`) == "Two liquids are named Benzene."
   expect refusal(`"milliliters": 60`, `"milliliters": 1000000`)
