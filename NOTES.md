@@ -64,7 +64,7 @@
 - Antoine's equation is used at every temperature of the run, even outside the range it was fitted to.
 - A liquid's name is words of letters and numbers. It may have hyphens, commas, apostrophes and
   brackets, at most three in a row, and a point between digits. Any other symbol is refused, and extra
-  spaces are dropped.
+  spaces are dropped. A tab or a no-break space counts as a space.
 - Refusals are sentences too. They name options and fields as those are typed, but don't repeat a
   file's name, or an unknown name that has other symbols in it.
 - A setup is refused if it has an unknown field, or two names that differ only in their capitals.

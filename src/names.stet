@@ -6,7 +6,7 @@ pub type Name = Text where is_speakable(it)
 
 // Chemists need these, as in "2,2,4-trimethylpentane" and "(R)-limonene". A word processor turns
 // some of them into the others.
-const marks = "-\u{2010}\u{2013},'\u{2019}\u{2032}()[]"
+const marks = "-\u{2010}\u{2011}\u{2013},'\u{2019}\u{2032}()[]"
 const most_marks_in_a_row = 3  // Any more would be a drawing.
 
 // Leaves one space between words, and none at the ends.

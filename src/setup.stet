@@ -75,8 +75,10 @@ type WrittenName = Text
     names.is_speakable(names.tidy(it)),
     "must be in words, with no symbols but the hyphens, commas, apostrophes and brackets of a chemical name"
 
+const line_breaks = "\n\r\u{b}\u{c}\u{85}\u{2028}\u{2029}"
+
 fn is_one_line(name: Str) -> Bool {
-  not unicode.trim(name).is_empty() and name.chars.all(c => unicode.is_printable(c))
+  not unicode.trim(name).is_empty() and not name.chars.any(c => line_breaks.chars.has(c))
 }
 
 pub fn read(source: [u8]) -> Setup {
