@@ -77,6 +77,11 @@ test "a refusal doesn't repeat symbols from the file" {
     == "On line 6 of the setup, each liquid must be an object."
 }
 
+test "the end of an unknown field's name isn't passed off as the field" {
+  expect refusal(`"milliliters": 60`, `"milliliters": 60, "antoine.a": 6.9`)
+    == "On line 13 of the setup, a field isn't allowed here. Did you mean antoine?"
+}
+
 const fields = [
   "stages", "watts", "returned_percent", "antoine_units", "liquids", "name", "milliliters",
   "grams_per_milliliter", "grams_per_mole", "antoine", "a", "b", "c",
