@@ -129,6 +129,15 @@ test "any odd name of a field is refused in sentences" (name: Text) {
   listener.expect_sentences(refusal(place, twice + place))
 }
 
+test "a refusal names an unknown field just as it was typed, or not at all" (before: Text) {
+  name = before + each("", ".", "[0].", "\"", " ") + each("color", "watts", "antoine.b")
+  if fields.has(name) { return }
+  place = each(`"watts"`, `"milliliters"`, `"b"`)
+  said = refusal(place, "{json.encode(name)}{each(":", " :\n ")} 1, {place}")
+  subject = listener.between(said, " of the setup, ", " isn't allowed here.")
+  expect subject == if mistakes.is_plain(name) { "the field {name}" } else { "a field" }
+}
+
 test "a name with symbols is refused, and extra spaces are dropped" {
   expect refusal(`"toluene"`, `"C6H6   |  (99%)"`)
     == "On line 13 of the setup, the field name must be in words, with no symbols but the hyphens, commas, apostrophes and brackets of a chemical name."
