@@ -113,7 +113,7 @@ fn explain(error: json.Error, source: [u8]) -> Text {
 
   // The reason for an unknown field repeats its place, and may end with a suggestion.
   if reason.cut_last_text("isn't allowed here").1 is some(rest) {
-    return "{place}, {field_at(error.path)} isn't allowed here{if rest.is_empty() { "." } else { rest }}"
+    return "{place}, {unknown_field(error, source)} isn't allowed here{if rest.is_empty() { "." } else { rest }}"
   }
 
   subject = if error.path.is_empty() {
@@ -121,16 +121,22 @@ fn explain(error: json.Error, source: [u8]) -> Text {
   } else if error.path.starts_with("liquids[") and not error.path.has('.') {
     "each liquid"
   } else {
-    field_at(error.path)
+    "the field {last_name(error.path)}"
   }
 
   "{place}, {subject} {reason}."
 }
 
-fn field_at(path: Str) -> Text {
-  field = path.cut_last('.').1 else path
-  if mistakes.is_plain(field) { "the field {field}" } else { "a field" }
+// An unknown name may have points of its own, so the end of its path needn't be all of it. The
+// whole name stands just before the value, which is where the error's offset is.
+fn unknown_field(error: json.Error, source: [u8]) -> Text {
+  name = last_name(error.path)
+  is_whole = error.offset is some(offset)
+    and source[..offset].trim_chars(ascii_set(": \t\r\n")).ends_with("\"{name}\"")
+  if is_whole and mistakes.is_plain(name) { "the field {name}" } else { "a field" }
 }
+
+fn last_name(path: Str) -> Str { path.cut_last('.').1 else path }
 
 fn LiquidEntry.liquid(self, system: AntoineUnits, kilopascals: F64) -> Liquid {
   Liquid {
