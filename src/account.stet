@@ -38,6 +38,9 @@ pub fn answer(story: Story, detail: Detail, event: Int?, changes: [Change]) -> L
     }
   }
 
+  // The flasks that are told are worked out from just the changes that she asked for.
+  claim before tell_flasks(_, _, collection) { flasks.collect(story, changes) returned collection }
+
   results = tell_flasks(story, detail, flasks.collect(story, changes))
   number = event else return tell(story, detail) + results
   passage = tell_event(story, detail, story.event_index(number))
