@@ -1,12 +1,25 @@
 # Notes
 
 ## Open questions about the spec
+- **Should a real pause be told when a longer steady stretch overlaps it, though that one isn't told
+  either?** Rule 2 asks for each real plateau, but a plateau has to outlast every steady stretch that
+  overlaps it, and that rule wins. With `--band 30`, the three alkanes' last 10 minutes at 125 degrees
+  are told as part of a rise. It takes pauses less than two bands apart, so it's rare with a band of
+  1 degree. The alternative is that a pause gives way only to a plateau that's told.
 - **Should a plateau be told if it beats the hold by less than one step of the run?** Rule 2 asks for
   each real plateau. But events fall on steps, and the steps inside such a plateau may fall short of
   the hold, or there may be only one. Then rule 1 wins, and it isn't told.
+- **Are ten thousand steps fine enough for rules 5 and 7?** A liter of benzene and toluene, at 50 watts
+  with 99 percent returned, takes over a minute a step, so a change at 5 minutes is made and told at
+  6 minutes 8 seconds. And the first drop is really the first step, so with 2 percent or less of a
+  very volatile liquid its reading can be half a degree high, and the pot's a degree. The alternative
+  is shorter steps where things change fast, and flask changes within a step.
 - **Where does a setup stop making sense?** The spec gives no ranges for rule 8. Those below are chosen
-  to take any laboratory liquid and to refuse the usual slips of units. A wrong number inside them, such
-  as a pressure of 760 that was meant as millimeters of mercury, is still narrated.
+  to take laboratory liquids and to refuse the usual slips of units, and they can err both ways. A
+  pressure of 760 that was meant as millimeters of mercury is narrated. So are constants for bars and
+  degrees Celsius, with which benzene boils at 833 degrees. And constants for degrees Celsius whose c
+  is 28, as a fit for glycerol can have, are refused as being for kelvins. The alternative is to ask
+  the tutor for each liquid's boiling point, and check the constants against it.
 
 ## Rules that must always hold
 1. I'm told of a plateau only if the thermometer stayed within my band for as long as I asked.
@@ -24,8 +37,8 @@
 - A plateau's band is its highest temperature less its lowest, at the top of the column. Meeting the
   band or the time exactly counts.
 - A steady stretch is announced only if it lasts for the hold and outlasts every steady stretch that
-  overlaps it, and the earlier wins a tie. So two plateaus that are less than two bands apart may be
-  told as one.
+  overlaps it, and the earlier wins a tie. So of two pauses that are less than two bands apart, the
+  shorter may go untold.
 - Stretches are compared on the thermometer's smooth curve, which joins the steps' unrounded
   temperatures and times by straight lines. A plateau is told from its first step to its last.
 - Where the climb only gathers speed, or only slows, no plateau lies part way along it. If it only
@@ -53,6 +66,7 @@
 - A change at the start, at the end or at the moment of another leaves a flask empty, and that's
   told. A change at an event that doesn't exist is refused.
 - With `--event`, the flasks are told only if a change was asked for.
+- If an option other than a flask change is given twice, the last one counts.
 - Options are no finer than what's spoken: tenths of a degree or of a percent, whole seconds, and
   microliters. Purity is above 50 percent and below 100.
 - The arithmetic sets these ranges: at least 0.001 milliliters of each liquid, at most 1,000,000 in
