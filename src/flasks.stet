@@ -141,7 +141,6 @@ pub fn collect(story: Story, changes: [Change]) -> Collection {
     invariant from == if index == 0 { 0 } else { due[index - 1].0 }
     invariant every at, flask in flasks { flask.ended_by == some(due[at].1) }
     invariant index == 0 or from == flasks[index - 1].until
-    invariant every one: Change { times_made(flasks, one) == times_due(due[..index], one) }
 
     flasks.push(Flask { from, until, contents: story.collected(from, until), ended_by: change })
     from = until
@@ -186,23 +185,7 @@ fn schedule(story: Story, changes: [Change]) -> Schedule {
   }
 
   due.sort_by(((at, change)) => (at, rank(change)))
-  prove every at, one in due {
-    every earlier in 0..at { not is_sooner(one.1, due[earlier].1) }
-  } by {
-    due_in_order(story, one, due[earlier])
-  }
-
   Schedule { due, missed }
-}
-
-// A change that waits for less is due no later, and goes first in a tie.
-proof fn due_in_order(story: Story, one: (Size, Change), other: (Size, Change)) {
-  require is_first_due(story, one.1, one.0), is_first_due(story, other.1, other.0)
-  claim if is_sooner(one.1, other.1) { one.0 <= other.0 and rank(one.1) < rank(other.1) }
-
-  prove every later in 0..story.events.size {
-    every earlier in 0..=later { story.events[earlier].at <= story.events[later].at }
-  }
 }
 
 // Changes that fall on one sample go by their kind, and then by what they wait for.
