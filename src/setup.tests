@@ -135,7 +135,10 @@ test "a refusal names an unknown field just as it was typed, or not at all" (bef
   place = each(`"watts"`, `"milliliters"`, `"b"`)
   said = refusal(place, "{json.encode(name)}{each(":", " :\n ")} 1, {place}")
   subject = listener.between(said, " of the setup, ", " isn't allowed here.")
-  expect subject == if mistakes.is_plain(name) { "the field {name}" } else { "a field" }
+
+  // The JSON library shortens a name of over 100 bytes, so that can't be repeated.
+  is_repeatable = mistakes.is_plain(name) and name.size <= 100
+  expect subject == if is_repeatable { "the field {name}" } else { "a field" }
 }
 
 test "a name with symbols is refused, and extra spaces are dropped" {
