@@ -46,9 +46,12 @@ pub fn run(setup: Setup, steps_per_percent: Int = default_steps_per_percent) -> 
     every sample in result { sample.left.size == setup.liquids.size }
   }
 
-  // The stock has fractions of a picoliter, so that rounding can't build up from step to step.
-  var stock = setup.liquids.map(liquid => F64(liquid.volume))
-  drop_size = stock.sum() / F64(100 * steps_per_percent)
+  // The stock and the drop are shares of what was poured in. So rounding to picoliters can't build
+  // up from step to step, and a mixture's temperatures are the same however much there is of it.
+  poured = setup.liquids.sum(liquid => F64(liquid.volume))
+  var stock = setup.liquids.map(liquid => F64(liquid.volume) / poured)
+  drop_size = 1.0 / F64(100 * steps_per_percent)
+  drop_milliliters = drop_size * poured / F64(units.milliliter)
   var guess = vapor.log_shares(stock.map(amount => amount.ln()))
   var left = setup.liquids.map(liquid => liquid.volume)
   var samples = List<Sample>(), seconds = 0.0
@@ -70,10 +73,11 @@ pub fn run(setup: Setup, steps_per_percent: Int = default_steps_per_percent) -> 
       log_drop: guess,
     })
 
-    seconds += drop_size / F64(units.milliliter) * separation.joules_per_milliliter / setup.watts
+    seconds += drop_milliliters * separation.joules_per_milliliter / setup.watts
     for index, at in present {
       stock[at] *= 1.0 - separation.portions[index]
-      left[at] = stock[at].round().to_int(0, left[at]) else panic("a portion is from 0 to 1")
+      left[at] =
+        (stock[at] * poured).round().to_int(0, left[at]) else panic("a portion is from 0 to 1")
     }
   }
 

@@ -81,7 +81,7 @@ test "a liquid that has boiled away is in no stage" {
 }
 
 // Plateaus are chosen on the unrounded curve, where even a very small kink can pass for a pause.
-test "the thermometer's curve is the same for microliters as for liters" (experiment: Experiment) {
+fn expect_same_curve_at_any_size(experiment: Experiment) {
   var tiny = experiment.setup(), large = experiment.setup()
   for at in 0..tiny.liquids.size {
     tiny.liquids[at].volume = (at + 1) * units.microliter
@@ -89,9 +89,17 @@ test "the thermometer's curve is the same for microliters as for liters" (experi
   }
 
   expected = run(large, 2)
-  for at, sample in run(tiny, 2) {
-    expect sample.exact.celsius.is_near(expected[at].exact.celsius, 1e-5)
-  }
+  for at, sample in run(tiny, 2) { expect sample.exact.celsius == expected[at].exact.celsius }
+}
+
+test "the thermometer's curve is the same for microliters as for liters" (experiment: Experiment) {
+  expect_same_curve_at_any_size(experiment)
+}
+
+test "the curve is the same at any size even where a sharp rise magnifies the solver's noise" {
+  light = MadeUp { boils_at: 0, size: :trace, is_bulky: false, is_steep: false }
+  mixture: samples.Mixture = [light, light, MadeUp { ..light, boils_at: 236, is_bulky: true }]
+  expect_same_curve_at_any_size(Experiment { mixture, stages: 11, reflux: :nearly_all })
 }
 
 type Volatility = Int where 8 <= it <= 20
