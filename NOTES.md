@@ -1,37 +1,31 @@
 # Notes
 
 ## Open questions about the spec
-- **Should a real pause be told when a longer steady stretch overlaps it, though that one isn't told
-  either?** Rule 2 asks for each real plateau, but a plateau has to outlast every steady stretch that
-  overlaps it, and that rule wins. With `--band 30`, the three alkanes' last 10 minutes at 125 degrees
-  are told as part of a rise. It takes pauses less than two bands apart, so it's rare with a band of
-  1 degree. The alternative is that a pause gives way only to a plateau that's told.
-- **Should a plateau be told if it beats the hold by less than one step of the run?** Rule 2 asks for
-  each real plateau. But events fall on steps, and the steps inside such a plateau may fall short of
-  the hold, or there may be only one. Then rule 1 wins, and it isn't told.
-- **Are ten thousand steps fine enough for rules 5 and 7?** A liter of benzene and toluene, at 50 watts
-  with 99 percent returned, takes over a minute a step, so a change at 5 minutes is made and told at
-  6 minutes 8 seconds. And the first drop is really the first step, so with 2 percent or less of a
-  very volatile liquid its reading can be half a degree high, and the pot's a degree. The alternative
-  is shorter steps where things change fast, and flask changes within a step.
-- **Where does a setup stop making sense?** The spec gives no ranges for rule 8. Those below are chosen
-  to take laboratory liquids and to refuse the usual slips of units, and they can err both ways. A
-  pressure of 760 that was meant as millimeters of mercury is narrated. So are constants for bars and
-  degrees Celsius, with which benzene boils at 833 degrees. And constants for degrees Celsius whose c
-  is 28, as a fit for glycerol can have, are refused as being for kelvins. The alternative is to ask
-  the tutor for each liquid's boiling point, and check the constants against it.
+- **Does the last drop count toward a liquid's peak share?** It's about to fall as the heat is turned
+  off, so no flask gets it. It counts, because the events tell of its purity too, and the peak
+  shouldn't be below a share that she has heard. It matters only if a liquid arrives in the last step.
+- **Is a flask that falls just short pointed out if she asked for no change?** The ticket gives that
+  sentence under "Her own flasks", after "If she asked for any change", so it isn't.
 
 ## Rules that must always hold
 1. I'm told of a plateau only if the thermometer stayed within my band for as long as I asked.
 2. I'm told of a plateau only where the thermometer is steadier than just before and just after it,
-   as far as the run goes, and I'm told of each real one.
+   as far as the run goes. I'm told of each real one, unless a longer steady stretch overlaps it, told
+   or not, or it beats the hold by less than a step.
 3. An event has the same number and place at every level of detail, whatever flasks I change.
 4. No liquid is lost or invented: my flasks and the pot hold just what was poured in.
-5. The temperatures, purities and times are the ones that the textbook's equations give.
+5. The temperatures, purities and times are the ones that the textbook's equations give, in steps of
+   a ten-thousandth of what was poured in.
 6. Everything I hear is a complete sentence with its units in words, and nothing is laid out in
    columns.
-7. A flask is changed just when I asked, or I'm told that the moment never came.
-8. A setup that makes no sense is refused with a reason, and never narrated.
+7. A flask is changed at the first step that reaches what I asked for, or I'm told that the moment
+   never came.
+8. A setup that makes no sense is refused with a reason, and never narrated. Whether its numbers make
+   sense is judged only by the ranges in README.md.
+9. If I make the advised changes myself, I get just the advised flasks, and recover just what was
+   promised.
+10. No other changes at spoken totals recover more than the advice.
+11. Asking for advice changes nothing else that I hear.
 
 ## Other rules
 - A plateau's band is its highest temperature less its lowest, at the top of the column. Meeting the
@@ -69,12 +63,6 @@
 - If an option other than a flask change is given twice, the last one counts.
 - Options are no finer than what's spoken: tenths of a degree or of a percent, whole seconds, and
   microliters. Purity is above 50 percent and below 100.
-- The arithmetic sets these ranges: at least 0.001 milliliters of each liquid, at most 1,000,000 in
-  all, boiling points below 9,999 degrees Celsius, and a run of under 36,000 years.
-- A setup is also refused outside these ranges: 0.01 to 25 grams per milliliter, 2 to 5,000 grams per
-  mole, 0.000001 to 25,000 kilopascals, up to 1,000,000 watts, and up to 1,000 stages.
-- Antoine constants are refused as being in the other system if c is below 30 for degrees Celsius, or
-  above 100 for kelvins.
 - Antoine's equation is used at every temperature of the run, even outside the range it was fitted to.
 - A liquid's name is words of letters and numbers. It may have hyphens, commas, apostrophes and
   brackets, at most three in a row, and a point between digits. Any other symbol is refused, and extra
@@ -82,3 +70,16 @@
 - Refusals are sentences too. They name options and fields as those are typed, but don't repeat a
   file's name, or an unknown name that has other symbols in it.
 - A setup is refused if it has an unknown field, or two names that differ only in their capitals.
+- Of the sets of changes that recover exactly as much, to the picoliter, the advice has the fewest
+  changes, and then the lower total where they first differ. So where several spoken totals fall on
+  one step, it gives the lowest. Her own changes, band and hold don't affect its totals.
+- Finding the advice adds at most two seconds to any run.
+- The advice comes after all else, also with `--event`: the number of changes, the advised flasks at
+  her level of detail without the pot, and a line for each liquid in the setup's order. A refused
+  command gives no advice.
+- An advised change is placed after the last event at or before its step, with that step's reading.
+- For a liquid that the advice doesn't recover, she hears its highest share of any drop. That can be
+  above the purity, since the advice adds up all the liquids and keeps to spoken totals.
+- If she asked for any change, even one that's missed, each liquid's line says what her flasks recover,
+  which can be more than the advice does. It then names each flask of hers whose share is below the
+  purity but is spoken as the purity.
