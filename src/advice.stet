@@ -1,6 +1,7 @@
 // Finds the flask changes that recover the most.
 import ./events { Purity }
 import ./flasks { Flask }
+import ./story { Story }
 import ./units { Volume }
 
 // Whether `amount` is at least the purity's share of `held`, with no rounding.
@@ -17,4 +18,21 @@ pub fn recovered(filled: [Flask], liquid: Size, purity: Purity) -> Volume {
       0
     }
   })
+}
+
+// For each sample, the lowest spoken total that changes the flask there, if any does.
+fn spoken_totals(story: Story) -> List<Volume?> {
+  poured = story.samples[0].left.sum()
+  var totals = List<Volume?>(), next = units.microliter
+  for sample in story.samples {
+    collected = poured - sample.left.sum()
+    lowest = next
+    while next <= units.max_volume and flasks.enough_for(story, next) <= collected {
+      next += units.spoken_unit(next)
+    }
+
+    totals.push(if next > lowest { lowest } else { none })
+  }
+
+  totals
 }

@@ -213,11 +213,15 @@ fn moment_of(story: Story, change: Change) -> Size? {
       samples.find_where(sample => units.to_tenth(sample.thermometer) >= mark)
     :at_time(time) => samples.find_where(sample => units.to_second(sample.time) >= time)
     :at_volume(volume) => {
-      // The solver may leave a round volume short by far less than a millionth of it, and each
-      // liquid is rounded to a picoliter.
-      enough = volume - volume / 1_000_000 - story.setup.liquids.size
+      enough = enough_for(story, volume)
       poured = samples[0].left.sum()
       samples.find_where(sample => poured - sample.left.sum() >= enough)
     }
   }
+}
+
+// How much has to be collected to reach a total. The solver may leave a round volume short by far
+// less than a millionth of it, and each liquid is rounded to a picoliter.
+pub fn enough_for(story: Story, total: Int) -> Int {
+  total - total / 1_000_000 - story.setup.liquids.size
 }

@@ -35,9 +35,14 @@ pub fn to_second(time: Duration) -> Duration {
   (time + 500ms).round_down(1s)
 }
 
-// The volume as it's spoken, which is to a tenth of a milliliter, or below 1 to a microliter.
+// A volume is spoken to a tenth of a milliliter, or below 1 to a microliter.
+pub fn spoken_unit(amount: Int) -> Int {
+  if amount < milliliter { microliter } else { milliliter / 10 }
+}
+
+// The volume as it's spoken.
 pub fn to_spoken_volume(amount: Volume) -> Volume {
-  unit = if amount < milliliter { microliter } else { milliliter / 10 }
+  unit = spoken_unit(amount)
   nearest(amount, unit) * unit
 }
 
