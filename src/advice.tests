@@ -64,3 +64,110 @@ test "a step's total is the lowest spoken one that changes the flask there" {
 
   expect stops == stops_by_trial(story)
 }
+
+// What one flask recovers, from the ticket's words.
+fn gain_by_hand(before: [Volume], after: [Volume], purity: Purity) -> Int {
+  held = before.sum() - after.sum()
+  var gain = 0
+  for liquid in 0..before.size {
+    amount = before[liquid] - after[liquid]
+    if amount * 1000 >= held * purity.units { gain += amount }
+  }
+
+  gain
+}
+
+// The lowest of these is the best: the most recovered, the fewest changes, then the lowest totals.
+fn standing(gain: Int, totals: [Volume]) -> (Int, Int, List<Volume>) {
+  (-gain, totals.size, totals)
+}
+
+// Tries every set of the stops.
+fn best_of_every_set(run: [Sample], stops: [(Size, Volume)], purity: Purity) -> List<Change> {
+  var best = standing(0, [])
+  for set in 0..(1 << stops.size) {
+    var gain = 0, from = 0, totals = List<Volume>()
+    for index, (at, total) in stops {
+      if (set >> index) % 2 == 0 { continue }
+      gain += gain_by_hand(run[from].left, run[at].left, purity)
+      totals.push(total)
+      from = at
+    }
+
+    gain += gain_by_hand(run[from].left, run[run.size - 1].left, purity)
+    if standing(gain, totals) < best { best = standing(gain, totals) }
+  }
+
+  best.2.map(total => Change.at_volume(total))
+}
+
+// With so few picoliters to a drop, ties are common, and a liquid can be pure again and again.
+type Picoliters = Int where 0 <= it <= 4
+data Drop { amounts: [Picoliters; 3], can_change_before: Bool }
+type Drops = List<Drop> where 1 <= it.size <= 10
+
+table Strictness | purity: Purity {
+  barely         | 50.1
+  loose          | 60
+  middling       | 75
+  strict         | 99.9
+}
+
+test "no set of changes beats the advice, whatever the drops hold" (
+  drops: Drops,
+  strictness: Strictness,
+) {
+  var sample = still.Sample {
+    time: 0s,
+    thermometer: 0,
+    exact: plateaus.Point { seconds: 0.0, celsius: 0.0 },
+    pot_temperature: 0,
+    left: List.filled_by(3, liquid => drops.sum(drop => Int(drop.amounts[liquid]))),
+    log_drop: [],
+  }
+
+  var run: List<Sample> = [sample], totals = List<Volume?>(), stops = List<(Size, Volume)>()
+  for at, drop in drops {
+    totals.push(if drop.can_change_before { at + 1 } else { none })
+    if drop.can_change_before { stops.push((at, at + 1)) }
+    for liquid, amount in drop.amounts { sample.left[liquid] -= amount }
+    run.push(sample)
+  }
+
+  totals.push(none)
+  expect follow(best_plans(run, totals, strictness.purity), totals)
+    == best_of_every_set(run, stops, strictness.purity)
+}
+
+// Works forward, and keeps the best totals that end at each stop. It tries every flask.
+fn best_of_every_flask(story: Story) -> List<Change> {
+  stops: List<(Size, Volume)> = [(0, 0)] + stops_by_trial(story) + [(story.samples.size - 1, 0)]
+  var best: List<(Int, Int, List<Volume>)> = [standing(0, [])]
+  for index in 1..stops.size {
+    (until, total) = stops[index]
+    ways = List.filled_by(index, earlier => {
+      gain =
+        gain_by_hand(story.samples[stops[earlier].0].left, story.samples[until].left, story.purity)
+      standing(gain - best[earlier].0, best[earlier].2 + [total])
+    })
+
+    best.push(ways.min() else panic("the start is always a way"))
+  }
+
+  totals = best[best.size - 1].2
+  totals[..totals.size - 1].map(total => Change.at_volume(total))
+}
+
+type Microliters = Int where 1 <= it <= 9000
+
+test "the advice for a real run is what a slow search finds" (
+  experiment: Experiment,
+  poured: [Microliters; 4],
+  purity: Purity,
+) {
+  set_time_limit(120s)
+  var setup = experiment.setup()
+  for at, edit liquid in setup.liquids { liquid.volume = poured[at] * microliter }
+  story = story_of(setup, purity)
+  expect best_changes(story) == best_of_every_flask(story)
+}
