@@ -1,5 +1,6 @@
 // Tells a story in complete sentences. Each item of a result is a line, and a screen reader can
 // step from line to line.
+import ./advice
 import ./events { Event }
 import ./flasks { Change, Collection, Flask }
 import ./plateaus { Stretch }
@@ -28,8 +29,14 @@ pub spec fn announces_all(lines: [Text], story: Story) -> Bool {
 }
 
 // All that the student hears. With an `event`, that's its passage, and the flasks if she changed
-// any.
-pub fn answer(story: Story, detail: Detail, event: Int?, changes: [Change]) -> List<Text> {
+// any. Advice comes after all the rest.
+pub fn answer(
+  story: Story,
+  detail: Detail,
+  event: Int?,
+  changes: [Change],
+  advise: Bool = false,
+) -> List<Text> {
   claim if succeeds {
     if event is some(number) {
       headlines_in(result) == [headline(story, number - 1)]
@@ -42,9 +49,15 @@ pub fn answer(story: Story, detail: Detail, event: Int?, changes: [Change]) -> L
   claim before tell_flasks(_, _, collection) { flasks.collect(story, changes) returned collection }
 
   results = tell_flasks(story, detail, flasks.collect(story, changes))
-  number = event else return tell(story, detail) + results
-  passage = tell_event(story, detail, story.event_index(number))
-  if changes.is_empty() { passage } else { passage + results }
+  var lines = if event is some(number) {
+    tell_event(story, detail, story.event_index(number))
+  } else {
+    tell(story, detail)
+  }
+
+  if event is none or not changes.is_empty() { lines.append(results) }
+  if advise { lines.append(tell_advice(story, detail)) }
+  lines
 }
 
 fn tell(story: Story, detail: Detail) -> List<Text> {
@@ -156,7 +169,7 @@ fn when(story: Story, at: Size) -> Text {
 fn what_happens(story: Story, event: Event) -> Text {
   sample = story.samples[event.at]
   reading = degrees(sample.thermometer)
-  limit = "{story.purity.text().without_trailing_zeros()} percent"
+  limit = chosen_purity(story)
   liquids = story.setup.liquids
   match event.kind {
     :start => "The first drop falls at {reading}. It is {mixture(story, sample.drop_shares())}."
@@ -175,6 +188,8 @@ fn what_happens(story: Story, event: Event) -> Text {
     :end => "The heat is turned off at {reading}, with {volume(sample.left.sum())} left in the pot."
   }
 }
+
+fn chosen_purity(story: Story) -> Text { "{story.purity.text().without_trailing_zeros()} percent" }
 
 fn particulars(story: Story, event: Event) -> List<Text> {
   claim announces_nothing(result)
@@ -247,7 +262,7 @@ fn tell_flasks(story: Story, detail: Detail, collection: Collection) -> List<Tex
   })
 
   for index, flask in collection.flasks {
-    lines.append(tell_flask(story, detail, index + 1, flask))
+    lines.append(tell_flask(story, detail, :hers, index + 1, flask))
   }
 
   lines + ["The pot is left with {contents(story, story.samples[story.samples.size - 1].left)}."]
@@ -263,7 +278,9 @@ fn near_miss(story: Story, missed: Change) -> Text {
   }
 }
 
-fn tell_flask(story: Story, detail: Detail, number: Int, flask: Flask) -> List<Text> {
+type Whose = hers | advised
+
+fn tell_flask(story: Story, detail: Detail, whose: Whose, number: Int, flask: Flask) -> List<Text> {
   claim announces_nothing(result)
 
   ending = match flask.ended_by {
@@ -272,7 +289,12 @@ fn tell_flask(story: Story, detail: Detail, number: Int, flask: Flask) -> List<T
     none => "stays until the heat is turned off"
   }
 
-  var lines: List<Text> = ["Flask {number} {ending}. It holds {contents(story, flask.contents)}."]
+  told = "{number} {ending}. It holds {contents(story, flask.contents)}."
+  var lines: List<Text> = match whose {
+    :hers => ["Flask {told}"]
+    :advised => ["Advised flask {told}{landmark(story, flask)}"]
+  }
+
   if detail is :short or flask.contents.sum() == 0 { return lines }
 
   drops = Stretch { first: flask.from, last: flask.until - 1 }
@@ -284,6 +306,48 @@ fn tell_flask(story: Story, detail: Detail, number: Int, flask: Flask) -> List<T
   }
 
   lines + ["Its drops came over {span_of(story, drops).words()}.", "It caught {listed(recovered)}."]
+}
+
+// Places an advised change among the things that she can listen for.
+fn landmark(story: Story, flask: Flask) -> Text {
+  if flask.ended_by is none { return "" }
+  number = story.events.count(event => event.at <= flask.until)
+  " The change comes after event {number}, at {degrees(story.samples[flask.until].thermometer)}."
+}
+
+fn tell_advice(story: Story, detail: Detail) -> List<Text> {
+  claim if succeeds { announces_nothing(result) }
+
+  changes = advice.best_changes(story)
+  advised = flasks.collect(story, changes).flasks
+  count = if changes.is_empty() {
+    "no flask changes"
+  } else {
+    changes.size.with_noun("flask change")
+  }
+
+  var lines: List<Text> = ["The advice for {chosen_purity(story)} purity has {count}."]
+  for index, flask in advised {
+    lines.append(tell_flask(story, detail, :advised, index + 1, flask))
+  }
+
+  for liquid in 0..story.setup.liquids.size {
+    lines.push("The advice recovers {promise(story, advised, liquid)}.")
+  }
+
+  lines
+}
+
+fn promise(story: Story, advised: [Flask], at: Size) -> Text {
+  liquid = story.setup.liquids[at]
+  amount = advice.recovered(advised, at, story.purity)
+  if amount > 0 {
+    return "{percent(F64(amount) / F64(liquid.volume))} of all the {liquid.name}, which is {volume(amount)}"
+  }
+
+  log_peak = story.samples.map(sample => sample.log_drop[at]).max_by(log => log)
+    else panic("there is a first drop")
+  "no {liquid.name}. Its share of the drops peaks at {percent(log_peak.exp())}"
 }
 
 fn condition(change: Change) -> Text {

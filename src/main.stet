@@ -24,12 +24,15 @@ fn narrate(chosen: Options) -> List<Text> {
       and steps == still.default_steps_per_percent
   }
 
-  claim before account.answer(_, detail, event, changes) {
-    detail == chosen.detail and event == chosen.event and changes == chosen.changes()
+  claim before account.answer(_, detail, event, changes, advise) {
+    detail == chosen.detail
+      and event == chosen.event
+      and changes == chosen.changes()
+      and advise == chosen.advise
   }
 
   story = Story.new(setup.read(io.read(chosen.setup.path())), chosen.steadiness(), chosen.purity)
-  account.answer(story, chosen.detail, chosen.event, chosen.changes())
+  account.answer(story, chosen.detail, chosen.event, chosen.changes(), chosen.advise)
 }
 
 spec fn one_on_each_line(lines: [Text]) -> [u8] { lines.flat_map(line => "{line}\n".bytes) }
@@ -49,8 +52,9 @@ fn print(lines: [Text]) {
 fn run() {
   // What's printed is the whole answer to what she chose, and nothing else.
   claim if succeeds {
-    narrate never called
-      or any account.answer(_, _, _, _) returned lines { io.printed() == one_on_each_line(lines) }
+    narrate never called or any account.answer(_, _, _, _, _) returned lines {
+      io.printed() == one_on_each_line(lines)
+    }
   }
 
   chosen = cli.read<Options>("distill", prints_help: false) catch e {

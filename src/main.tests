@@ -156,6 +156,7 @@ fn expect_refused_in_sentences(arguments: Str) -> Text {
 test "each option in the help says what it takes, whatever is wrong with its value" with scenarios {
   with_tool(() => {
     for option in options.help.words().filter(word => word.starts_with("--")) {
+      if option == "--advise" { continue }  // It takes no value, and has a test of its own.
       for value in [
         "",
         "=",
@@ -345,4 +346,110 @@ test "a tiny run has no plateau where a liquid's last trace boils away" with sce
   expect_told(microscale, "--band 0.1 --event 7", [
     "Event 7 comes at 10 hours 20 minutes 12 seconds. A rise begins. The thermometer climbs from 122.1 to 138 degrees Celsius in 7 hours 14 minutes 49 seconds.",
   ])
+}
+
+test "the advice follows the whole account" with scenarios {
+  set_time_limit(120s)
+  expect_told(samples.benzene_toluene_file, "--advise", [
+    "The pot starts with 40 milliliters of benzene and 60 milliliters of toluene.",
+    "There are 8 events. Times count from the first drop, and percentages are by volume.",
+    "Event 1 comes at the start. The first drop falls at 80.2 degrees Celsius. It is 99.8 percent benzene and 0.2 percent toluene.",
+    "Event 2 comes at the start. A plateau begins. The thermometer stays between 80.2 and 81.2 degrees Celsius for 16 minutes 48 seconds.",
+    "Event 3 comes at 16 minutes 48 seconds. A rise begins. The thermometer climbs from 81.2 to 109.6 degrees Celsius in 18 minutes 7 seconds.",
+    "Event 4 comes at 17 minutes 56 seconds. The share of benzene in the drops falls below 95 percent, at 82.2 degrees Celsius.",
+    "Event 5 comes at 23 minutes 42 seconds. The main liquid in the drops becomes toluene, at 97.5 degrees Celsius.",
+    "Event 6 comes at 34 minutes 16 seconds. The share of toluene in the drops reaches 95 percent, at 109.4 degrees Celsius.",
+    "Event 7 comes at 34 minutes 55 seconds. A plateau begins. The thermometer stays between 109.6 and 110.6 degrees Celsius for 20 minutes 1 second.",
+    "Event 8 comes at 54 minutes 56 seconds. The heat is turned off at 110.6 degrees Celsius, with 5 milliliters left in the pot.",
+    "Flask 1 stays until the heat is turned off. It holds 95 milliliters, which is 57.9 percent toluene and 42.1 percent benzene.",
+    "The pot is left with 5 milliliters, which is more than 99.9 percent toluene.",
+    "The advice for 95 percent purity has 2 flask changes.",
+    "Advised flask 1 is changed at 22 minutes 30 seconds, when the total collected reaches 36.4 milliliters. It holds 36.4 milliliters, which is 95.1 percent benzene and 4.9 percent toluene. The change comes after event 4, at 94.6 degrees Celsius.",
+    "Advised flask 2 is changed at 26 minutes, when the total collected reaches 42.4 milliliters. It holds 6 milliliters, which is 54 percent toluene and 46 percent benzene. The change comes after event 5, at 102.1 degrees Celsius.",
+    "Advised flask 3 stays until the heat is turned off. It holds 52.6 milliliters, which is 95 percent toluene and 5 percent benzene.",
+    "The advice recovers 86.5 percent of all the benzene, which is 34.6 milliliters.",
+    "The advice recovers 83.3 percent of all the toluene, which is 50 milliliters.",
+  ])
+}
+
+test "advised flasks are told at her level of detail, for her purity" with scenarios {
+  set_time_limit(120s)
+  expect_told(samples.three_alkanes_file, "--purity 90 --event 1 --detail full --advise", [
+    "Event 1 comes at the start. The first drop falls at 36.3 degrees Celsius. It is 99.5 percent pentane and 0.5 percent hexane.",
+    "The pot is at 60.9 degrees Celsius, and holds 120 milliliters, which is 41.7 percent hexane, 33.3 percent octane and 25 percent pentane.",
+    "The advice for 90 percent purity has 2 flask changes.",
+    "Advised flask 1 is changed at 11 minutes 56 seconds, when the total collected reaches 28.7 milliliters. It holds 28.7 milliliters, which is 90.1 percent pentane and 9.9 percent hexane. The change comes after event 4, at 55.8 degrees Celsius.",
+    "Its drops came over between 36.3 and 55.7 degrees Celsius.",
+    "It caught 86.2 percent of all the pentane, 5.7 percent of all the hexane and less than 0.1 percent of all the octane.",
+    "Advised flask 2 is changed at 32 minutes 31 seconds, when the total collected reaches 79.2 milliliters. It holds 50.5 milliliters, which is 90.6 percent hexane, 8.2 percent pentane and 1.3 percent octane. The change comes after event 9, at 105.5 degrees Celsius.",
+    "Its drops came over between 55.8 and 105.4 degrees Celsius.",
+    "It caught 13.8 percent of all the pentane, 91.5 percent of all the hexane and 1.6 percent of all the octane.",
+    "Advised flask 3 stays until the heat is turned off. It holds 34.8 milliliters, which is 95.9 percent octane and 4.1 percent hexane.",
+    "Its drops came over between 105.5 and 125.7 degrees Celsius.",
+    "It caught less than 0.1 percent of all the pentane, 2.9 percent of all the hexane and 83.4 percent of all the octane.",
+    "The advice recovers 86.2 percent of all the pentane, which is 25.9 milliliters.",
+    "The advice recovers 91.5 percent of all the hexane, which is 45.7 milliliters.",
+    "The advice recovers 83.4 percent of all the octane, which is 33.4 milliliters.",
+  ])
+}
+
+test "where nothing can be recovered, the advice tells how pure the drops get" with scenarios {
+  expect_told(no_column, "--event 1 --advise", [
+    "Event 1 comes at the start. The first drop falls at 92.9 degrees Celsius. It is 70.8 percent cyclohexane and 29.2 percent toluene.",
+    "The advice for 95 percent purity has no flask changes.",
+    "Advised flask 1 stays until the heat is turned off. It holds 28.5 milliliters, which is 52.4 percent cyclohexane and 47.6 percent toluene.",
+    "The advice recovers no cyclohexane. Its share of the drops peaks at 70.8 percent.",
+    "The advice recovers no toluene. Its share of the drops peaks at 90.9 percent.",
+  ])
+}
+
+const two_milliliters = """
+  \{"stages": 2, "watts": 2, "returned_percent": 50, "antoine_units": "mmhg_celsius", "liquids": [
+    \{"name": "pentane", "milliliters": 0.6, "grams_per_milliliter": 0.626,
+      "grams_per_mole": 72.15, "antoine": \{"a": 6.87632, "b": 1075.78, "c": 233.205}},
+    \{"name": "octane", "milliliters": 1.4, "grams_per_milliliter": 0.703,
+      "grams_per_mole": 114.23, "antoine": \{"a": 6.91868, "b": 1351.99, "c": 209.155}}]}
+  """
+
+test "below a milliliter, the advice is to the microliter" with scenarios {
+  expect_told(two_milliliters, "--event 1 --advise", [
+    "Event 1 comes at the start. The first drop falls at 36.4 degrees Celsius. It is 99.9 percent pentane and 0.1 percent octane.",
+    "The advice for 95 percent purity has 1 flask change.",
+    "Advised flask 1 is changed at 2 minutes 25 seconds, when the total collected reaches 0.584 milliliters. It holds 584 microliters, which is 95.8 percent pentane and 4.2 percent octane. The change comes after event 4, at 100.1 degrees Celsius.",
+    "Advised flask 2 stays until the heat is turned off. It holds 1.3 milliliters, which is 96.9 percent octane and 3.1 percent pentane.",
+    "The advice recovers 93.3 percent of all the pentane, which is 560 microliters.",
+    "The advice recovers 91.1 percent of all the octane, which is 1.3 milliliters.",
+  ])
+}
+
+test "the option for advice is in the help, and takes no value" with scenarios {
+  with_tool(() => {
+    expect run_command("--help").stdout.contains("The option --advise takes no value")
+    for value in ["", "x", "1", "true", "false"] {
+      expect run_command("simple --advise={value}")
+        == refused(2, "The option --advise takes nothing after it.")
+    }
+
+    expect run_command("simple --advise x")
+      == refused(2, "The command needs the name of one setup file.")
+    expect run_command("simple --advice")
+      == refused(2, "There is no option --advice. Did you mean --advise?")
+    expect run_command("--advise simple --advise") == run_command("simple --advise")
+  })
+}
+
+test "a refused command gives no advice" with scenarios {
+  with_tool(() => {
+    for arguments in [
+      "x",
+      "empty",
+      "cold",
+      "simple --event 4",
+      "simple --change-at-event 4",
+      "simple --purity 50",
+    ] {
+      result = run_command("{arguments} --advise")
+      expect result.stdout == "" and result == run_command(arguments)
+    }
+  })
 }

@@ -25,7 +25,7 @@ pub fn in_command(error: cli.Error) -> Text {
 
 // One sentence covers every way to get an option's value wrong.
 table takes(option: Str) -> Str? {
-  "--help"                         => "nothing after it"
+  "--help" or "--advise"           => "nothing after it"
   "--detail"                       => "the word short, full or stages"
   "--event" or "--change-at-event" => "an event's number"
   "--band"                         => "from 0.1 to 10000 degrees Celsius, with at most 1 decimal place"
