@@ -48,15 +48,20 @@ pub fn answer(
   // The flasks that are told are worked out from just the changes that she asked for.
   claim before tell_flasks(_, _, collection) { flasks.collect(story, changes) returned collection }
 
-  results = tell_flasks(story, detail, flasks.collect(story, changes))
+  hers = flasks.collect(story, changes)
   var lines = if event is some(number) {
     tell_event(story, detail, story.event_index(number))
   } else {
     tell(story, detail)
   }
 
-  if event is none or not changes.is_empty() { lines.append(results) }
-  if advise { lines.append(tell_advice(story, detail)) }
+  if event is none or not changes.is_empty() { lines.append(tell_flasks(story, detail, hers)) }
+  if advise {
+    lines.append(
+      tell_advice(story, detail, if changes.is_empty() { none } else { hers.flasks[..] })
+    )
+  }
+
   lines
 }
 
@@ -315,7 +320,8 @@ fn landmark(story: Story, flask: Flask) -> Text {
   " The change comes after event {number}, at {degrees(story.samples[flask.until].thermometer)}."
 }
 
-fn tell_advice(story: Story, detail: Detail) -> List<Text> {
+// `hers` is none if she asked for no change.
+fn tell_advice(story: Story, detail: Detail, hers: [Flask]?) -> List<Text> {
   claim if succeeds { announces_nothing(result) }
 
   changes = advice.best_changes(story)
@@ -332,7 +338,8 @@ fn tell_advice(story: Story, detail: Detail) -> List<Text> {
   }
 
   for liquid in 0..story.setup.liquids.size {
-    lines.push("The advice recovers {promise(story, advised, liquid)}.")
+    compared = if hers is some(filled) { comparison(story, filled, liquid) } else { "" }
+    lines.push("The advice recovers {promise(story, advised, liquid)}.{compared}")
   }
 
   lines
@@ -348,6 +355,20 @@ fn promise(story: Story, advised: [Flask], at: Size) -> Text {
   log_peak = story.samples.map(sample => sample.log_drop[at]).max_by(log => log)
     else panic("there is a first drop")
   "no {liquid.name}. Its share of the drops peaks at {percent(log_peak.exp())}"
+}
+
+fn comparison(story: Story, hers: [Flask], liquid: Size) -> Text {
+  amount = advice.recovered(hers, liquid, story.purity)
+  var told = " Your flasks recover {if amount == 0 { "none" } else { volume(amount) }}."
+  limit = chosen_purity(story)
+  for index, flask in hers {
+    (part, held) = (flask.contents[liquid], flask.contents.sum())
+    if not advice.is_pure(part, held, story.purity) and percent(F64(part) / F64(held)) == limit {
+      told.add(" Your flask {index + 1} falls just short of {limit}, though it rounds up to that.")
+    }
+  }
+
+  told
 }
 
 fn condition(change: Change) -> Text {

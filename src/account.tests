@@ -273,3 +273,36 @@ test "the events told one at a time make up the account" {
   for index in 0..story.events.size { lines.append(tell_event(story, detail, index)) }
   expect lines == tell(story, detail)
 }
+
+test "her flasks are compared if she asked for any change, even one that's missed" {
+  story = story_of(samples.benzene_toluene())
+  expect not answer(story, :short, none, [], advise: true).any(line => line.contains("Your flask"))
+  told = answer(story, :short, none, [:at_time(9h)], advise: true)
+  expect told.last_items(2).all(line => line.ends_with(" milliliters. Your flasks recover none."))
+}
+
+test "each flask that's spoken as the purity but is below it is named, and no other" {
+  hers = [[9495, 505], [0, 0], [9500, 500], [9494, 506], [9499, 501], [9504, 496], [504, 9496]].map(
+    amounts => Flask {
+      from: 0,
+      until: 1,
+      contents: amounts.map(amount => amount * units.microliter),
+      ended_by: none,
+    }
+  )
+  story = story_of(samples.benzene_toluene())
+  short = "falls just short of 95 percent, though it rounds up to that."
+  expect comparison(story, hers, 0)
+    == " Your flasks recover 19 milliliters. Your flask 1 {short} Your flask 5 {short}"
+  expect comparison(story, hers, 1) == " Your flasks recover none. Your flask 7 {short}"
+}
+
+test "she may do better than the advice, between spoken totals" {
+  var setup = samples.benzene_toluene()
+  for edit liquid in setup.liquids { liquid.volume /= 10 }
+  story = Story.new(setup, usual, 95, steps_per_percent: 10)
+  told = answer(story, :short, 1, [:at_volume(3640 * units.microliter)], advise: true)
+  expect told[told.size - 2].ends_with(
+    "benzene, which is 3.4 milliliters. Your flasks recover 3.5 milliliters."
+  )
+}

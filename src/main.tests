@@ -453,3 +453,96 @@ test "a refused command gives no advice" with scenarios {
     }
   })
 }
+
+test "her own flasks are compared with the advice" with scenarios {
+  set_time_limit(120s)
+  expect_told(
+    samples.benzene_toluene_file,
+    "--event 4 --change-at-event 4 --change-at-event 6 --advise",
+    [
+      "Event 4 comes at 17 minutes 56 seconds. The share of benzene in the drops falls below 95 percent, at 82.2 degrees Celsius.",
+      "Flask 1 is changed at 17 minutes 56 seconds, when event 4 comes. It holds 28.9 milliliters, which is 99.2 percent benzene and 0.8 percent toluene.",
+      "Flask 2 is changed at 34 minutes 16 seconds, when event 6 comes. It holds 28.2 milliliters, which is 61 percent toluene and 39 percent benzene.",
+      "Flask 3 stays until the heat is turned off. It holds 37.8 milliliters, which is 99.3 percent toluene and 0.7 percent benzene.",
+      "The pot is left with 5 milliliters, which is more than 99.9 percent toluene.",
+      "The advice for 95 percent purity has 2 flask changes.",
+      "Advised flask 1 is changed at 22 minutes 30 seconds, when the total collected reaches 36.4 milliliters. It holds 36.4 milliliters, which is 95.1 percent benzene and 4.9 percent toluene. The change comes after event 4, at 94.6 degrees Celsius.",
+      "Advised flask 2 is changed at 26 minutes, when the total collected reaches 42.4 milliliters. It holds 6 milliliters, which is 54 percent toluene and 46 percent benzene. The change comes after event 5, at 102.1 degrees Celsius.",
+      "Advised flask 3 stays until the heat is turned off. It holds 52.6 milliliters, which is 95 percent toluene and 5 percent benzene.",
+      "The advice recovers 86.5 percent of all the benzene, which is 34.6 milliliters. Your flasks recover 28.7 milliliters.",
+      "The advice recovers 83.3 percent of all the toluene, which is 50 milliliters. Your flasks recover 37.6 milliliters.",
+    ],
+  )
+}
+
+test "a flask of hers that only rounds up to the purity is pointed out" with scenarios {
+  set_time_limit(120s)
+  expect_told(
+    samples.benzene_toluene_file,
+    "--event 4 --change-at-milliliters 36.5 --change-at-milliliters 50 --change-at-milliliters 70 --advise",
+    [
+      "Event 4 comes at 17 minutes 56 seconds. The share of benzene in the drops falls below 95 percent, at 82.2 degrees Celsius.",
+      "Flask 1 is changed at 22 minutes 33 seconds, when the total collected reaches 36.5 milliliters. It holds 36.5 milliliters, which is 95 percent benzene and 5 percent toluene.",
+      "Flask 2 is changed at 30 minutes 18 seconds, when the total collected reaches 50 milliliters. It holds 13.5 milliliters, which is 67.2 percent toluene and 32.8 percent benzene.",
+      "Flask 3 is changed at 41 minutes 18 seconds, when the total collected reaches 70 milliliters. It holds 20 milliliters, which is 95.5 percent toluene and 4.5 percent benzene.",
+      "Flask 4 stays until the heat is turned off. It holds 25 milliliters, which is 99.9 percent toluene and 0.1 percent benzene.",
+      "The pot is left with 5 milliliters, which is more than 99.9 percent toluene.",
+      "The advice for 95 percent purity has 2 flask changes.",
+      "Advised flask 1 is changed at 22 minutes 30 seconds, when the total collected reaches 36.4 milliliters. It holds 36.4 milliliters, which is 95.1 percent benzene and 4.9 percent toluene. The change comes after event 4, at 94.6 degrees Celsius.",
+      "Advised flask 2 is changed at 26 minutes, when the total collected reaches 42.4 milliliters. It holds 6 milliliters, which is 54 percent toluene and 46 percent benzene. The change comes after event 5, at 102.1 degrees Celsius.",
+      "Advised flask 3 stays until the heat is turned off. It holds 52.6 milliliters, which is 95 percent toluene and 5 percent benzene.",
+      "The advice recovers 86.5 percent of all the benzene, which is 34.6 milliliters. Your flasks recover none. Your flask 1 falls just short of 95 percent, though it rounds up to that.",
+      "The advice recovers 83.3 percent of all the toluene, which is 50 milliliters. Your flasks recover 44.1 milliliters.",
+    ],
+  )
+}
+
+const xylene_first = """
+  \{"stages": 2, "watts": 60, "returned_percent": 90, "antoine_units": "mmhg_celsius", "liquids": [
+    \{"name": "xylene", "milliliters": 60, "grams_per_milliliter": 0.861, "grams_per_mole": 106.17,
+      "antoine": \{"a": 6.99052, "b": 1453.43, "c": 215.307}},
+    \{"name": "benzene", "milliliters": 50, "grams_per_milliliter": 0.876, "grams_per_mole": 78.11,
+      "antoine": \{"a": 6.90565, "b": 1211.033, "c": 220.79}},
+    \{"name": "toluene", "milliliters": 36, "grams_per_milliliter": 0.867, "grams_per_mole": 92.14,
+      "antoine": \{"a": 6.95464, "b": 1344.8, "c": 219.482}}]}
+  """
+
+test "what's recovered is told in the setup's order" with scenarios {
+  set_time_limit(120s)
+  expect_told(
+    xylene_first,
+    "--purity 90 --event 1 --change-at-degrees 86 --change-at-degrees 125 --advise",
+    [
+      "Event 1 comes at the start. The first drop falls at 83.1 degrees Celsius. It is 94.2 percent benzene, 5.2 percent toluene and 0.7 percent xylene.",
+      "Flask 1 is changed at 28 minutes 32 seconds, when the thermometer reaches 86 degrees Celsius. It holds 28 milliliters, which is 91.8 percent benzene, 7.2 percent toluene and 1 percent xylene.",
+      "Flask 2 is changed at 1 hour 26 minutes 27 seconds, when the thermometer reaches 125 degrees Celsius. It holds 59.5 milliliters, which is 43.4 percent toluene, 40.8 percent benzene and 15.8 percent xylene.",
+      "Flask 3 stays until the heat is turned off. It holds 51.2 milliliters, which is 84.1 percent xylene and 15.9 percent toluene.",
+      "The pot is left with 7.3 milliliters, which is more than 99.9 percent xylene.",
+      "The advice for 90 percent purity has 2 flask changes.",
+      "Advised flask 1 is changed at 39 minutes 42 seconds, when the total collected reaches 38.9 milliliters. It holds 38.9 milliliters, which is 90 percent benzene, 8.8 percent toluene and 1.2 percent xylene. The change comes after event 4, at 89 degrees Celsius.",
+      "Advised flask 2 is changed at 1 hour 33 minutes 46 seconds, when the total collected reaches 95.7 milliliters. It holds 56.8 milliliters, which is 49.9 percent toluene, 26.4 percent benzene and 23.8 percent xylene. The change comes after event 8, at 129 degrees Celsius.",
+      "Advised flask 3 stays until the heat is turned off. It holds 43 milliliters, which is 90.1 percent xylene and 9.9 percent toluene.",
+      "The advice recovers 64.5 percent of all the xylene, which is 38.7 milliliters. Your flasks recover none.",
+      "The advice recovers 70 percent of all the benzene, which is 35 milliliters. Your flasks recover 25.7 milliliters.",
+      "The advice recovers no toluene. Its share of the drops peaks at 69.7 percent. Your flasks recover none.",
+    ],
+  )
+}
+
+const water = """
+  \{"stages": 0, "watts": 100, "returned_percent": 0, "antoine_units": "mmhg_celsius", "liquids": [
+    \{"name": "water", "milliliters": 50, "grams_per_milliliter": 0.998, "grams_per_mole": 18.015,
+      "antoine": \{"a": 8.07131, "b": 1730.63, "c": 233.426}}]}
+  """
+
+test "a single liquid needs no change, and all her flasks of it count" with scenarios {
+  expect_told(water, "--event 1 --change-at-time 5m --advise", [
+    "Event 1 comes at the start. The first drop falls at 100 degrees Celsius. It is more than 99.9 percent water.",
+    "Flask 1 is changed at 5 minutes. It holds 13 milliliters, which is more than 99.9 percent water.",
+    "Flask 2 stays until the heat is turned off. It holds 34.5 milliliters, which is more than 99.9 percent water.",
+    "The pot is left with 2.5 milliliters, which is more than 99.9 percent water.",
+    "The advice for 95 percent purity has no flask changes.",
+    "Advised flask 1 stays until the heat is turned off. It holds 47.5 milliliters, which is more than 99.9 percent water.",
+    "The advice recovers 95 percent of all the water, which is 47.5 milliliters. Your flasks recover 47.5 milliliters.",
+  ])
+}
