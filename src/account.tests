@@ -22,6 +22,8 @@ fn expect_speakable(line: Str) {
     unit = words[at + 1].trim_suffix("s")
     if unit is "to" | "and" {
       expect words[at + 2..].first_items(3).any(later => later.starts_with("degree"))
+    } else if unit == "flask" {
+      expect words[at + 2].starts_with("change")
     } else {
       expect unit is "degree" | "percent" | "milliliter" | "microliter" | "hour" | "minute"
         | "second" | "kilopascal" | "watt" | "stage" | "event"
@@ -31,10 +33,7 @@ fn expect_speakable(line: Str) {
 
 test "every line can be spoken" (experiment: Experiment, changes: List<Change>) {
   story = story_of(experiment.setup())
-  possible = changes.filter(change => {
-    change is not :at_event(number) or 1 <= number <= story.events.size
-  })
-
+  possible = without_missing_events(story, changes)
   for line in tell(story, :stages) + tell_flasks(story, :stages, flasks.collect(story, possible)) {
     expect_speakable(line)
   }
@@ -305,4 +304,81 @@ test "she may do better than the advice, between spoken totals" {
   expect told[told.size - 2].ends_with(
     "benzene, which is 3.4 milliliters. Your flasks recover 3.5 milliliters."
   )
+}
+
+fn without_missing_events(story: Story, changes: [Change]) -> List<Change> {
+  changes.filter(change => change is not :at_event(number) or 1 <= number <= story.events.size)
+}
+
+test "advice only adds lines at the end, and they can be spoken" (
+  experiment: Experiment,
+  detail: Detail,
+  one_event: Bool,
+  changes: List<Change>,
+) {
+  story = story_of(experiment.setup())
+  event = if one_event { some(2) } else { none }
+  possible = without_missing_events(story, changes)
+  plain = answer(story, detail, event, possible)
+  advised = answer(story, detail, event, possible, advise: true)
+  expect advised[..plain.size] == plain
+  expect advised[plain.size].starts_with("The advice for 95 percent purity has ")
+  for line in advised[plain.size..] { expect_speakable(line) }
+}
+
+// The totals of the advised changes, as she'd type them after hearing them.
+fn heard_changes(lines: [Text]) -> List<Change> {
+  lines
+    .filter(line => line.starts_with("Advised flask ") and line.contains(" is changed "))
+    .map(line => {
+      microliters =
+        listener.thousandths(listener.between(line, "collected reaches ", " milliliter"))
+      Change.at_volume(microliters * units.microliter)
+    })
+}
+
+test "making the advised changes gives just the advised flasks, and what was promised" (
+  experiment: Experiment,
+  purity: events.Purity,
+) {
+  story = Story.new(experiment.setup(), usual, purity, steps_per_percent: 2)
+  advised = tell_advice(story, :full, none)
+  changes = heard_changes(advised)
+  collection = flasks.collect(story, changes)
+  hers = tell_flasks(story, :full, collection)
+  count = story.setup.liquids.size
+  expect hers[..hers.size - 1] == advised[1..advised.size - count].map(line => {
+    line.replace("Advised flask ", "Flask ").cut_text(" The change comes after ").0 + ""
+  })
+
+  for line in tell_advice(story, :full, collection.flasks).last_items(count) {
+    promised = if line.contains("recovers no ") {
+      "none"
+    } else {
+      listener.between(line, ", which is ", ". ")
+    }
+
+    expect line.contains(" Your flasks recover {promised}.")
+  }
+}
+
+test "her changes, band and hold don't affect the advised totals" (
+  experiment: Experiment,
+  tenths: BandTenths,
+  seconds: HoldSeconds,
+  changes: List<Change>,
+) {
+  steadiness = Steadiness { band: tenths * 100, hold: 1s * seconds }
+  story = Story.new(experiment.setup(), steadiness, 95, steps_per_percent: 2)
+  expect heard_changes(
+    answer(story, :short, none, without_missing_events(story, changes), advise: true)
+  ) == heard_changes(tell_advice(story_of(experiment.setup()), :short, none))
+}
+
+test "a change on an event's own step comes after the last event there" {
+  story = story_of(samples.benzene_toluene())
+  filled = flasks.collect(story, [:at_event(1), :at_event(4)]).flasks
+  expect filled.map(flask => landmark(story, flask).cut(',').0 + "")
+    == [" The change comes after event 2", " The change comes after event 4", ""]
+  expect landmark(story, Flask { ..filled[1], until: filled[1].until - 1 }).contains(" event 3,")
 }
