@@ -300,7 +300,7 @@ fn tell_flask(story: Story, detail: Detail, whose: Whose, number: Int, flask: Fl
     :advised => ["Advised flask {told}{landmark(story, flask)}"]
   }
 
-  if detail is :short or flask.contents.sum() == 0 { return lines }
+  if detail is :short or flask.held == 0 { return lines }
 
   drops = Stretch { first: flask.from, last: flask.until - 1 }
   var recovered = List<Text>()
@@ -362,8 +362,9 @@ fn comparison(story: Story, hers: [Flask], liquid: Size) -> Text {
   var told = " Your flasks recover {if amount == 0 { "none" } else { volume(amount) }}."
   limit = chosen_purity(story)
   for index, flask in hers {
-    (part, held) = (flask.contents[liquid], flask.contents.sum())
-    if not advice.is_pure(part, held, story.purity) and percent(F64(part) / F64(held)) == limit {
+    part = flask.contents[liquid]
+    if not advice.is_pure(part, flask.held, story.purity)
+        and percent(F64(part) / F64(flask.held)) == limit {
       told.add(" Your flask {index + 1} falls just short of {limit}, though it rounds up to that.")
     }
   }

@@ -13,11 +13,8 @@ pub fn is_pure(amount: Volume, held: Volume, purity: Purity) -> Bool {
 // The volume of one liquid alone, in all the flasks where it's pure.
 pub fn recovered(filled: [Flask], liquid: Size, purity: Purity) -> Volume {
   filled.sum(flask => {
-    if is_pure(flask.contents[liquid], flask.contents.sum(), purity) {
-      flask.contents[liquid]
-    } else {
-      0
-    }
+    amount = flask.contents[liquid]
+    if is_pure(amount, flask.held, purity) { amount } else { 0 }
   })
 }
 

@@ -5,7 +5,9 @@ import ./setup { Setup }
 import ./story { Story }
 import ./units { degree, max_volume, microliter, milliliter }
 
-fn flask_of(contents: [Volume]) -> Flask { Flask { from: 0, until: 1, contents, ended_by: none } }
+fn flask_of(contents: [Volume]) -> Flask {
+  Flask { from: 0, until: 1, contents, held: contents.sum(), ended_by: none }
+}
 
 test "a flask recovers a liquid from exactly the purity up, however large it is" {
   twentieth = each(1, max_volume / 20)

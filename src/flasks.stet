@@ -14,6 +14,7 @@ pub data Flask {
   from: Size,
   until: Size,
   contents: List<Volume>,  // for each liquid
+  held: Volume,            // all the contents together
   ended_by: Change?,       // none for the flask that's there when the heat is turned off
 }
 
@@ -83,6 +84,7 @@ spec fn take_turns(flasks: [Flask]) -> Bool {
 spec fn holds_its_drops(story: Story, flask: Flask) -> Bool {
   flask.from <= flask.until < story.samples.size
     and flask.contents.size == story.setup.liquids.size
+    and flask.held == flask.contents.sum()
     and every liquid, amount in flask.contents {
       amount == story.samples[flask.from].left[liquid] - story.samples[flask.until].left[liquid]
     }
@@ -142,13 +144,17 @@ pub fn collect(story: Story, changes: [Change]) -> Collection {
     invariant every at, flask in flasks { flask.ended_by == some(due[at].1) }
     invariant index == 0 or from == flasks[index - 1].until
 
-    flasks.push(Flask { from, until, contents: story.collected(from, until), ended_by: change })
+    flasks.push(fill(story, from, until, change))
     from = until
   }
 
-  until = story.samples.size - 1
-  flasks.push(Flask { from, until, contents: story.collected(from, until), ended_by: none })
+  flasks.push(fill(story, from, story.samples.size - 1, none))
   Collection { flasks, missed }
+}
+
+fn fill(story: Story, from: Size, until: Size, ended_by: Change?) -> Flask {
+  contents = story.collected(from, until)
+  Flask { from, until, held: contents.sum(), contents, ended_by }
 }
 
 // The changes that will be made, each with its sample and in that order, and those that won't.
@@ -215,7 +221,10 @@ fn moment_of(story: Story, change: Change) -> Size? {
     :at_volume(volume) => {
       enough = enough_for(story, volume)
       poured = samples[0].left.sum()
-      samples.find_where(sample => poured - sample.left.sum() >= enough)
+
+      // Advice can have thousands of changes, so this doesn't go through every sample for each.
+      at = samples.partition_point(sample => poured - sample.left.sum() < enough)
+      if at < samples.size { at } else { none }
     }
   }
 }
