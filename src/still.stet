@@ -38,10 +38,24 @@ pub spec fn starts_full(samples: [Sample], setup: Setup) -> Bool {
     and every at, liquid in setup.liquids { samples[0].left[at] == liquid.volume }
 }
 
+// Whether a pot holds no more of any liquid than it did before.
+pub spec fn has_no_more(after: [Volume], before: [Volume]) -> Bool {
+  after.size == before.size
+    and (every liquid, amount in after { amount <= before[liquid] })
+    and after.sum() <= before.sum()
+}
+
+// Whether nothing ever comes back to the pot.
+pub spec fn only_drains(samples: [Sample]) -> Bool {
+  every later in 0..samples.size {
+    every earlier in 0..later { has_no_more(samples[later].left, samples[earlier].left) }
+  }
+}
+
 // The first sample is the first drop. The last one's drop is never collected.
 pub fn run(setup: Setup, steps_per_percent: Int = default_steps_per_percent) -> List<Sample> {
   require steps_per_percent >= 2
-  claim if succeeds { starts_full(result, setup) }
+  claim if succeeds { starts_full(result, setup) and only_drains(result) }
   claim if succeeds {
     every sample in result { sample.left.size == setup.liquids.size }
   }
@@ -56,6 +70,9 @@ pub fn run(setup: Setup, steps_per_percent: Int = default_steps_per_percent) -> 
   var left = setup.liquids.map(liquid => liquid.volume)
   var samples = List<Sample>(), seconds = 0.0
   for _ in 0..=(100 - setup.leave_percent) * steps_per_percent {
+    invariant only_drains(samples)
+    invariant every sample in samples { has_no_more(left, sample.left) }
+
     present = places_above(stock, negligible_share * drop_size)
     separation = column_for(setup, present).separate(
       vapor.log_shares(present.map(at => stock[at].ln())),
@@ -75,6 +92,8 @@ pub fn run(setup: Setup, steps_per_percent: Int = default_steps_per_percent) -> 
 
     seconds += drop_milliliters * separation.joules_per_milliliter / setup.watts
     for index, at in present {
+      invariant has_no_more(left, samples[samples.size - 1].left)
+
       stock[at] *= 1.0 - separation.portions[index]
       left[at] =
         (stock[at] * poured).round().to_int(0, left[at]) else panic("a portion is from 0 to 1")

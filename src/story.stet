@@ -23,6 +23,7 @@ pub type Story {
   claim every index in 1..@events.size { @events[index - 1].at <= @events[index].at }
   claim plateaus.is_spoken_exactly(@steadiness)
   claim still.starts_full(@samples, @setup)
+  claim still.only_drains(@samples)
   claim every sample in @samples { sample.left.size == @setup.liquids.size }
 
 pub fn Story.new(
