@@ -65,6 +65,18 @@ pub fn answer(
   lines
 }
 
+// Asking for advice only adds lines at the end.
+pub proof fn advice_changes_nothing_else(
+  story: Story,
+  detail: Detail,
+  event: Int?,
+  changes: [Change],
+) {
+  claim if answer(story, detail, event, changes, true) returns advised {
+    answer(story, detail, event, changes, false).is_prefix_of(advised)
+  }
+}
+
 fn tell(story: Story, detail: Detail) -> List<Text> {
   claim if succeeds { announces_all(result, story) }
 

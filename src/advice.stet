@@ -10,8 +10,16 @@ pub fn is_pure(amount: Volume, held: Volume, purity: Purity) -> Bool {
   1000 * amount >= purity.units * held
 }
 
+// What a flask recovers of one of its liquids.
+spec fn pure_part(amount: Int, held: Int, purity: Purity) -> Int {
+  if amount * 1000 >= held * purity.units { amount } else { 0 }
+}
+
 // The volume of one liquid alone, in all the flasks where it's pure.
 pub fn recovered(filled: [Flask], liquid: Size, purity: Purity) -> Volume {
+  claim result
+    == filled.sum(flask => pure_part(flask.contents.get(liquid) else 0, flask.held, purity))
+
   filled.sum(flask => {
     amount = flask.contents[liquid]
     if is_pure(amount, flask.held, purity) { amount } else { 0 }
@@ -25,14 +33,60 @@ pub fn best_changes(story: Story) -> List<Change> {
   follow(best_plans(story.samples, totals, story.purity), totals)
 }
 
+// Whole microliters below 1 milliliter, and tenths of a milliliter from there up.
+spec fn is_spoken(total: Int) -> Bool {
+  total > 0 and total % (if total < 1_000_000_000 { 1_000_000 } else { 100_000_000 }) == 0
+}
+
 // For each sample, the lowest spoken total that changes the flask there, if any does.
 fn spoken_totals(story: Story) -> List<Volume?> {
+  claim result.size == story.samples.size
+  claim every at, lowest in result {
+    if lowest is some(total) {
+      is_spoken(total) and flasks.is_first_due(story, :at_volume(total), at)
+    }
+  }
+
+  claim every at, lowest in result {
+    every total: Volume {
+      if is_spoken(total) and flasks.is_first_due(story, :at_volume(total), at) {
+        lowest is some(least) and least <= total
+      }
+    }
+  }
+
   poured = story.samples[0].left.sum()
   var totals = List<Volume?>(), next = units.microliter
-  for sample in story.samples {
+  for at, sample in story.samples {
+    invariant totals.size == at and is_spoken(next)
+    invariant every total: Volume {
+      if is_spoken(total) {
+        (total < next) == (at > 0 and flasks.is_due(story, :at_volume(total), at - 1))
+      }
+    }
+
+    invariant every earlier, lowest in totals {
+      if lowest is some(total) {
+        is_spoken(total) and flasks.is_first_due(story, :at_volume(total), earlier)
+      }
+    }
+
+    invariant every earlier, lowest in totals {
+      every total: Volume {
+        if is_spoken(total) and flasks.is_first_due(story, :at_volume(total), earlier) {
+          lowest is some(least) and least <= total
+        }
+      }
+    }
+
     collected = poured - sample.left.sum()
     lowest = next
     while next <= units.max_volume and flasks.enough_for(story, next) <= collected {
+      invariant is_spoken(next) and next >= lowest
+      invariant every total: Volume {
+        if is_spoken(total) and total < next { flasks.is_due(story, :at_volume(total), at) }
+      }
+
       next += units.spoken_unit(next)
     }
 

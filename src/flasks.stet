@@ -26,7 +26,7 @@ spec fn caught(flasks: [Flask], liquid: Int) -> Int {
 }
 
 // Whether what a change waits for is so at the sample `at`.
-spec fn is_due(story: Story, change: Change, at: Int) -> Bool {
+pub spec fn is_due(story: Story, change: Change, at: Int) -> Bool {
   0 <= at < story.samples.size and match change {
     :at_event(number) => 1 <= number <= story.events.size and story.events[number - 1].at == at
     :at_temperature(mark) => units.to_tenth(story.samples[at].thermometer) >= mark
@@ -38,7 +38,7 @@ spec fn is_due(story: Story, change: Change, at: Int) -> Bool {
   }
 }
 
-spec fn is_first_due(story: Story, change: Change, at: Int) -> Bool {
+pub spec fn is_first_due(story: Story, change: Change, at: Int) -> Bool {
   is_due(story, change, at) and every earlier in 0..at { not is_due(story, change, earlier) }
 }
 
