@@ -1,4 +1,6 @@
 // Finds the flask changes that recover the most.
+part proofs/advice
+
 import ./events { Purity }
 import ./flasks { Change, Flask }
 import ./still { Sample }
@@ -115,6 +117,9 @@ fn better(one: Plan, other: Plan) -> Plan {
 
 // The best plan from each sample where a flask can begin, worked out from the end of the run back.
 fn best_plans(samples: [Sample], totals: [Volume?], purity: Purity) -> List<Plan> {
+  proved require samples.size == totals.size and samples.size > 0 and still.only_drains(samples)
+  claim are_best(result, samples, totals, purity)
+
   last = samples.size - 1
   in_pot = samples.map(sample => sample.left.sum())
   var plans = List.filled(samples.size, Plan { recovered: 0, flask_count: 0, until: last })
@@ -122,20 +127,76 @@ fn best_plans(samples: [Sample], totals: [Volume?], purity: Purity) -> List<Plan
   // The best plan whose first flask counts for nothing. It doesn't matter where that one begins.
   var wasteful = plans[last].after_flask(0, last)
   for from in reverse 0..last {
+    invariant plans.size == samples.size and plans[last].recovered == 0
+    invariant every at in from..last {
+      if is_stop(totals, at) { is_kept(plans[at], at, plans, samples, totals, purity) }
+    }
+
+    invariant every at in from..last {
+      if is_stop(totals, at) { is_unbeaten(plans[at], at, plans, samples, totals, purity) }
+    }
+
+    invariant from <= wasteful.until
+      and is_stop(totals, wasteful.until)
+      and wasteful.recovered == plans[wasteful.until].recovered
+    invariant every at in from..=last {
+      if is_stop(totals, at) { plans[at].recovered <= wasteful.recovered }
+    }
+
     if from > 0 and totals[from] is none { continue }
     var best = wasteful
+    proof one_liquid_at_most(samples, from, wasteful.until, purity)
     for liquid, stock in samples[from].left {
+      invariant is_kept(best, from, plans, samples, totals, purity)
+        and best.recovered >= wasteful.recovered
+      invariant every until in from + 1..samples.size {
+        every earlier in 0..liquid {
+          if is_stop(totals, until) and is_pure_in(samples, from, until, earlier, purity) {
+            gain(samples, from, until, purity) + plans[until].recovered <= best.recovered
+          }
+        }
+      }
+
+      spec so_far = best.recovered
       for until in from + 1..samples.size {
+        invariant is_kept(best, from, plans, samples, totals, purity) and best.recovered >= so_far
+        invariant every sooner in from + 1..until {
+          if is_stop(totals, sooner) and is_pure_in(samples, from, sooner, liquid, purity) {
+            gain(samples, from, sooner, purity) + plans[sooner].recovered <= best.recovered
+          }
+        }
+
+        proof one_liquid_at_most(samples, from, until, purity)
+
         // A flask that's too large for all of the stock to make pure ends the search. So the
         // liquids together take at most two passes over the run, however many there are.
         held = in_pot[from] - in_pot[until]
-        if not is_pure(stock, held, purity) { break }
+        if not is_pure(stock, held, purity) {
+          prove every later in until..samples.size {
+            not is_pure_in(samples, from, later, liquid, purity)
+          } by {
+            prove samples[from].left.sum() - samples[later].left.sum() >= held
+            prove (samples[from].left.sum() - samples[later].left.sum()) * purity.units
+              >= held * purity.units
+          }
+
+          break
+        }
+
         if until < last and totals[until] is none { continue }
         amount = stock - samples[until].left[liquid]
         if is_pure(amount, held, purity) {
           best = better(best, plans[until].after_flask(amount, until))
         }
       }
+    }
+
+    prove every until in from + 1..samples.size {
+      if is_stop(totals, until) {
+        gain(samples, from, until, purity) + plans[until].recovered <= best.recovered
+      }
+    } by {
+      one_liquid_at_most(samples, from, until, purity)
     }
 
     plans[from] = best

@@ -42,6 +42,23 @@ pub spec fn is_first_due(story: Story, change: Change, at: Int) -> Bool {
   is_due(story, change, at) and every earlier in 0..at { not is_due(story, change, earlier) }
 }
 
+// The first sample at which a change is due, or the number of samples if there's none.
+pub spec fn moment(story: Story, change: Change) -> Int {
+  opaque
+
+  claim (result == story.samples.size and is_never_due(story, change))
+    or is_first_due(story, change, result)
+
+  range_list(0, story.samples.size).find_where(at => is_due(story, change, at))
+    else story.samples.size
+}
+
+// Whether every change comes, and each at a later sample than the one before it.
+pub spec fn come_in_order(story: Story, changes: [Change]) -> Bool {
+  (every change in changes { moment(story, change) < story.samples.size })
+    and every at in 1..changes.size { moment(story, changes[at - 1]) < moment(story, changes[at]) }
+}
+
 spec fn is_never_due(story: Story, change: Change) -> Bool {
   every at in 0..story.samples.size { not is_due(story, change, at) }
 }
@@ -74,14 +91,14 @@ spec fn ends_sooner(one: Flask, other: Flask) -> Bool {
   one.ended_by is some(first) and other.ended_by is some(second) and is_sooner(first, second)
 }
 
-spec fn take_turns(flasks: [Flask]) -> Bool {
+pub spec fn take_turns(flasks: [Flask]) -> Bool {
   every at, flask in flasks {
     flask.from == if at == 0 { 0 } else { flasks[at - 1].until }
   }
 }
 
 // Whether a flask holds just what left the pot while it was in place.
-spec fn holds_its_drops(story: Story, flask: Flask) -> Bool {
+pub spec fn holds_its_drops(story: Story, flask: Flask) -> Bool {
   flask.from <= flask.until < story.samples.size
     and flask.contents.size == story.setup.liquids.size
     and flask.held == flask.contents.sum()
@@ -123,6 +140,23 @@ pub fn collect(story: Story, changes: [Change]) -> Collection {
     }
   }
 
+  // Changes that are given in the order that they come are all made, in that order.
+  claim if succeeds and come_in_order(story, changes) {
+    result.flasks.size == changes.size + 1
+      and every at, change in changes { result.flasks[at].until == moment(story, change) }
+  }
+
+  // Every flask but the last is ended by one of the changes.
+  claim if succeeds {
+    result.flasks.size > 0
+      and result.flasks[result.flasks.size - 1].until == story.samples.size - 1
+      and every flask in result.flasks[..result.flasks.size - 1] {
+        flask.ended_by is some(change)
+          and changes.has(change)
+          and is_first_due(story, change, flask.until)
+      }
+  }
+
   // Each flask takes over from the one before it, and holds its own drops.
   claim if succeeds { take_turns(result.flasks) }
   claim if succeeds {
@@ -142,6 +176,7 @@ pub fn collect(story: Story, changes: [Change]) -> Collection {
     invariant flasks.size == index and take_turns(flasks)
     invariant from == if index == 0 { 0 } else { due[index - 1].0 }
     invariant every at, flask in flasks { flask.ended_by == some(due[at].1) }
+    invariant every at, flask in flasks { flask.until == due[at].0 }
     invariant index == 0 or from == flasks[index - 1].until
 
     flasks.push(fill(story, from, until, change))
@@ -185,12 +220,27 @@ fn schedule(story: Story, changes: [Change]) -> Schedule {
     }
   }
 
+  claim if succeeds {
+    every one in result.due { changes.has(one.1) }
+  }
+
+  claim if succeeds and come_in_order(story, changes) {
+    result.due.size == changes.size
+      and every at, change in changes { result.due[at].0 == moment(story, change) }
+  }
+
   var due = List<(Size, Change)>(), missed = List<Change>()
-  for change in changes {
+  for index, change in changes {
+    invariant if come_in_order(story, changes) {
+      due.size == index and every at, one in due { one.0 == moment(story, changes[at]) }
+    }
+
     if moment_of(story, change) is some(at) { due.push((at, change)) } else { missed.push(change) }
   }
 
+  spec unsorted = due
   due.sort_by(((at, change)) => (at, rank(change)))
+  prove if come_in_order(story, changes) { due == unsorted }
   Schedule { due, missed }
 }
 
