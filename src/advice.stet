@@ -28,11 +28,45 @@ pub fn recovered(filled: [Flask], liquid: Size, purity: Purity) -> Volume {
   })
 }
 
+// What some flasks recover, adding up all the liquids.
+spec fn all_recovered(filled: [Flask], purity: Purity) -> Int {
+  filled.sum(flask => flask.contents.sum(amount => pure_part(amount, flask.held, purity)))
+}
+
+spec fn are_at_spoken_totals(changes: [Change]) -> Bool {
+  every change in changes { change is :at_volume(total) and is_spoken(total) }
+}
+
 // The changes at spoken totals that recover the most, adding up all the liquids. Of those that tie,
 // these are the fewest, and then the lowest.
 pub fn best_changes(story: Story) -> List<Change> {
+  claim are_at_spoken_totals(result)
+
+  // No other changes at spoken totals recover more, in any number or order.
+  claim every others: List<Change> {
+    if are_at_spoken_totals(others)
+        and flasks.collect(story, others) returns theirs
+        and flasks.collect(story, result) returns advised {
+      all_recovered(theirs.flasks, story.purity) <= all_recovered(advised.flasks, story.purity)
+    }
+  }
+
   totals = spoken_totals(story)
-  follow(best_plans(story.samples, totals, story.purity), totals)
+  plans = best_plans(story.samples, totals, story.purity)
+  stops = stops_of(plans)
+  changes = stops.map(
+    at => Change.at_volume(totals[at] else panic("a plan changes flasks only at spoken totals"))
+  )
+  proof advice_recovers_the_plan(story, totals, plans, stops, changes)
+  prove every others: List<Change> {
+    if are_at_spoken_totals(others) and flasks.collect(story, others) returns theirs {
+      all_recovered(theirs.flasks, story.purity) <= plans[0].recovered
+    }
+  } by {
+    nothing_beats_the_plan(story, totals, plans, others)
+  }
+
+  changes
 }
 
 // Whole microliters below 1 milliliter, and tenths of a milliliter from there up.
@@ -206,13 +240,20 @@ fn best_plans(samples: [Sample], totals: [Volume?], purity: Purity) -> List<Plan
   plans
 }
 
-// The changes of the plan that begins at the first drop.
-fn follow(plans: [Plan], totals: [Volume?]) -> List<Change> {
-  var changes = List<Change>(), at = plans[0].until
+// The samples at which the flask is changed, by the plan that begins at the first drop.
+fn stops_of(plans: [Plan]) -> List<Size> {
+  claim follows(plans, result)
+
+  var stops = List<Size>(), at = plans[0].until
   while at < plans.size - 1 {
-    changes.push(:at_volume(totals[at] else panic("a plan changes flasks only at spoken totals")))
+    invariant at == plans[stops.last() else 0].until
+    invariant every index, stop in stops {
+      stop < plans.size - 1 and stop == plans[if index == 0 { 0 } else { stops[index - 1] }].until
+    }
+
+    stops.push(at)
     at = plans[at].until
   }
 
-  changes
+  stops
 }

@@ -137,7 +137,7 @@ test "no set of changes beats the advice, whatever the drops hold" (
   }
 
   totals.push(none)
-  expect follow(best_plans(run, totals, strictness.purity), totals)
+  expect stops_of(best_plans(run, totals, strictness.purity)).map(at => Change.at_volume(at + 1))
     == best_of_every_set(run, stops, strictness.purity)
 }
 

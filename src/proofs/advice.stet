@@ -109,3 +109,152 @@ proof fn majority(before: [Volume], after: [Volume], count: Int, held: Int, puri
 
   if count > 0 { majority(before, after, count - 1, held, purity) }
 }
+
+// Whether each stop is where the plan from the one before ends its flask, up to the last sample.
+spec fn follows(plans: [Plan], stops: [Size]) -> Bool {
+  plans.size > 0
+    and (every stop in stops { stop < plans.size - 1 })
+    and (every index, stop in stops {
+      stop == plans[if index == 0 { 0 } else { stops[index - 1] }].until
+    })
+    and plans[stops.last() else 0].until >= plans.size - 1
+}
+
+proof fn flask_gains(story: Story, flask: Flask) {
+  require flasks.holds_its_drops(story, flask)
+  claim flask.contents.sum(amount => pure_part(amount, flask.held, story.purity))
+    == gain(story.samples, flask.from, flask.until, story.purity)
+  claim if flask.from == flask.until {
+    gain(story.samples, flask.from, flask.until, story.purity) == 0
+  }
+
+  before = story.samples[flask.from].left
+  after = story.samples[flask.until].left
+  prove every count in 0..=before.size {
+    flask.contents[..count].sum() == before[..count].sum() - after[..count].sum()
+  }
+
+  prove flask.held == before.sum() - after.sum()
+  prove every count in 0..=before.size {
+    flask.contents[..count].sum(amount => pure_part(amount, flask.held, story.purity))
+      == range_list(0, count).sum(
+        liquid => pure_part(
+          drained(before, after, liquid),
+          before.sum() - after.sum(),
+          story.purity,
+        )
+      )
+  }
+}
+
+// The first flasks, and the best plan from where they end, never beat the best plan from the start.
+proof fn flasks_trail_the_plan(
+  story: Story,
+  totals: [Volume?],
+  plans: [Plan],
+  filled: [Flask],
+  count: Int,
+) {
+  require are_best(plans, story.samples, totals, story.purity) and 0 <= count <= filled.size
+  require flasks.take_turns(filled)
+  require every flask in filled {
+    flasks.holds_its_drops(story, flask) and is_stop(totals, flask.until)
+  }
+
+  claim all_recovered(filled[..count], story.purity)
+      + plans[if count == 0 { 0 } else { filled[count - 1].until }].recovered
+    <= plans[0].recovered
+
+  if count > 0 {
+    flasks_trail_the_plan(story, totals, plans, filled, count - 1)
+    flask = filled[count - 1]
+    flask_gains(story, flask)
+    prove is_stop(totals, flask.from)
+    prove gain(story.samples, flask.from, flask.until, story.purity) + plans[flask.until].recovered
+      <= plans[flask.from].recovered
+  }
+}
+
+// The first flasks that follow the best plan, and the plan from where they end, lose nothing of it.
+proof fn flasks_keep_the_plan(
+  story: Story,
+  totals: [Volume?],
+  plans: [Plan],
+  filled: [Flask],
+  count: Int,
+) {
+  require are_best(plans, story.samples, totals, story.purity) and 0 <= count <= filled.size
+  require flasks.take_turns(filled)
+  require every flask in filled {
+    flasks.holds_its_drops(story, flask)
+      and (flask.from == plans.size - 1 or flask.until == plans[flask.from].until)
+  }
+
+  spec end = if count == 0 { 0 } else { filled[count - 1].until }
+  claim is_stop(totals, end)
+  claim all_recovered(filled[..count], story.purity) + plans[end].recovered >= plans[0].recovered
+
+  if count > 0 {
+    flasks_keep_the_plan(story, totals, plans, filled, count - 1)
+    flask = filled[count - 1]
+    flask_gains(story, flask)
+    prove is_stop(totals, flask.from)
+    prove gain(story.samples, flask.from, flask.until, story.purity) + plans[flask.until].recovered
+      >= plans[flask.from].recovered
+  }
+}
+
+proof fn nothing_beats_the_plan(
+  story: Story,
+  totals: [Volume?],
+  plans: [Plan],
+  others: List<Change>,
+) {
+  require are_best(plans, story.samples, totals, story.purity)
+  require every at, lowest in totals {
+    every total: Volume {
+      if is_spoken(total) and flasks.is_first_due(story, :at_volume(total), at) {
+        lowest is not none
+      }
+    }
+  }
+
+  claim if are_at_spoken_totals(others) and flasks.collect(story, others) returns theirs {
+    all_recovered(theirs.flasks, story.purity) <= plans[0].recovered
+  }
+
+  if are_at_spoken_totals(others) and flasks.collect(story, others) returns theirs {
+    filled = theirs.flasks
+    prove every at in 0..filled.size - 1 { is_stop(totals, filled[at].until) }
+    flasks_trail_the_plan(story, totals, plans, filled, filled.size)
+  }
+}
+
+proof fn advice_recovers_the_plan(
+  story: Story,
+  totals: [Volume?],
+  plans: [Plan],
+  stops: [Size],
+  changes: List<Change>,
+) {
+  require are_best(plans, story.samples, totals, story.purity) and follows(plans, stops)
+  require changes.size == stops.size
+    and every index, stop in stops { flasks.is_first_due(story, changes[index], stop) }
+  claim if flasks.collect(story, changes) returns advised {
+    all_recovered(advised.flasks, story.purity) >= plans[0].recovered
+  }
+
+  prove every index in 0..stops.size { is_stop(totals, stops[index]) }
+  prove every index, stop in stops { flasks.moment(story, changes[index]) == stop }
+  prove flasks.come_in_order(story, changes)
+
+  if flasks.collect(story, changes) returns advised {
+    filled = advised.flasks
+    prove every index, stop in stops { filled[index].until == stop }
+    prove every index, flask in filled {
+      flask.from == plans.size - 1 or flask.until == plans[flask.from].until
+    }
+
+    flasks_keep_the_plan(story, totals, plans, filled, filled.size)
+  }
+}
