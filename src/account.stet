@@ -336,6 +336,20 @@ fn landmark(story: Story, flask: Flask) -> Text {
 fn tell_advice(story: Story, detail: Detail, hers: [Flask]?) -> List<Text> {
   claim if succeeds { announces_nothing(result) }
 
+  // The flasks that are advised, and that its promises come from, are those that she'd get by
+  // asking for the best changes herself.
+  claim before flasks.collect(run, asked) {
+    identical(run, story) and advice.best_changes(story) returned asked
+  }
+
+  claim before tell_flask(_, _, _, number, flask) {
+    any flasks.collect(_, _) returned got { got.flasks.get(number - 1) == some(flask) }
+  }
+
+  claim before promise(_, filled, _) {
+    any flasks.collect(_, _) returned got { got.flasks == filled }
+  }
+
   changes = advice.best_changes(story)
   advised = flasks.collect(story, changes).flasks
   count = if changes.is_empty() {
