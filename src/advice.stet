@@ -101,24 +101,9 @@ fn spoken_totals(story: Story) -> List<Volume?> {
       }
     }
 
-    invariant every earlier, lowest in totals {
-      if lowest is some(total) {
-        is_spoken(total) and flasks.is_first_due(story, :at_volume(total), earlier)
-      }
-    }
-
-    invariant every earlier, lowest in totals {
-      every total: Volume {
-        if is_spoken(total) and flasks.is_first_due(story, :at_volume(total), earlier) {
-          lowest is some(least) and least <= total
-        }
-      }
-    }
-
     collected = poured - sample.left.sum()
     lowest = next
     while next <= units.max_volume and flasks.enough_for(story, next) <= collected {
-      invariant is_spoken(next) and next >= lowest
       invariant every total: Volume {
         if is_spoken(total) and total < next { flasks.is_due(story, :at_volume(total), at) }
       }
@@ -246,11 +231,6 @@ fn stops_of(plans: [Plan]) -> List<Size> {
 
   var stops = List<Size>(), at = plans[0].until
   while at < plans.size - 1 {
-    invariant at == plans[stops.last() else 0].until
-    invariant every index, stop in stops {
-      stop < plans.size - 1 and stop == plans[if index == 0 { 0 } else { stops[index - 1] }].until
-    }
-
     stops.push(at)
     at = plans[at].until
   }

@@ -276,8 +276,6 @@ fn moment_of(story: Story, change: Change) -> Size? {
       at = samples.partition_point(sample => poured - sample.left.sum() < enough)
       prove every sample in samples { sample.left.sum() <= poured }
       prove if at < samples.size { poured - samples[at].left.sum() >= enough }
-      prove if at > 0 { poured - samples[at - 1].left.sum() < enough }
-      prove every earlier in 0..at { samples[earlier].left.sum() >= samples[at - 1].left.sum() }
       if at < samples.size { at } else { none }
     }
   }

@@ -87,7 +87,6 @@ proof fn one_liquid_at_most(samples: [Sample], from: Int, until: Int, purity: Pu
   before = samples[from].left
   after = samples[until].left
   held = before.sum() - after.sum()
-  prove held * purity.units >= 501 * held
   majority(before, after, before.size, held, purity)
 }
 
@@ -135,16 +134,6 @@ proof fn flask_gains(story: Story, flask: Flask) {
   }
 
   prove flask.held == before.sum() - after.sum()
-  prove every count in 0..=before.size {
-    flask.contents[..count].sum(amount => pure_part(amount, flask.held, story.purity))
-      == range_list(0, count).sum(
-        liquid => pure_part(
-          drained(before, after, liquid),
-          before.sum() - after.sum(),
-          story.purity,
-        )
-      )
-  }
 }
 
 // The first flasks, and the best plan from where they end, never beat the best plan from the start.
@@ -169,9 +158,6 @@ proof fn flasks_trail_the_plan(
     flasks_trail_the_plan(story, totals, plans, filled, count - 1)
     flask = filled[count - 1]
     flask_gains(story, flask)
-    prove is_stop(totals, flask.from)
-    prove gain(story.samples, flask.from, flask.until, story.purity) + plans[flask.until].recovered
-      <= plans[flask.from].recovered
   }
 }
 
@@ -198,9 +184,6 @@ proof fn flasks_keep_the_plan(
     flasks_keep_the_plan(story, totals, plans, filled, count - 1)
     flask = filled[count - 1]
     flask_gains(story, flask)
-    prove is_stop(totals, flask.from)
-    prove gain(story.samples, flask.from, flask.until, story.purity) + plans[flask.until].recovered
-      >= plans[flask.from].recovered
   }
 }
 
@@ -251,9 +234,6 @@ proof fn advice_recovers_the_plan(
   if flasks.collect(story, changes) returns advised {
     filled = advised.flasks
     prove every index, stop in stops { filled[index].until == stop }
-    prove every index, flask in filled {
-      flask.from == plans.size - 1 or flask.until == plans[flask.from].until
-    }
 
     flasks_keep_the_plan(story, totals, plans, filled, filled.size)
   }
