@@ -1,11 +1,12 @@
 # Notes
 
 ## Open questions about the spec
-- **Does the last drop count toward a liquid's peak share?** It's about to fall as the heat is turned
-  off, so no flask gets it. It counts, because the events tell of its purity too, and the peak
-  shouldn't be below a share that she has heard. It matters only if a liquid arrives in the last step.
-- **Is a flask that falls just short pointed out if she asked for no change?** The ticket gives that
-  sentence under "Her own flasks", after "If she asked for any change", so it isn't.
+- **Should the advice allow for her delay?** The ticket doesn't name the advice. It does allow for it,
+  since otherwise following it with her delay would spoil the flasks that it promises, against rules 9
+  and 10. So a delay can change the advised totals, and an advised flask is told as due and then changed.
+- **With a delay, which step does "The change comes after event 4, at 94.6 degrees Celsius" tell of?**
+  The one where the change is made, as without a delay. So that reading is when the swap has to be
+  over. Her cue to begin is the total or the time at which the flask is due.
 
 ## Rules that must always hold
 1. I'm told of a plateau only if the thermometer stayed within my band for as long as I asked.
@@ -18,14 +19,18 @@
    a ten-thousandth of what was poured in.
 6. Everything I hear is a complete sentence with its units in words, and nothing is laid out in
    columns.
-7. A flask is changed at the first step that reaches what I asked for, or I'm told that the moment
-   never came.
+7. A flask change is due at the first step that reaches what I asked for. It's made there, or with a
+   delay at the first step whose spoken time is at least that much later. Otherwise I'm told that the
+   moment never came, or that the run ends too soon after it.
 8. A setup that makes no sense is refused with a reason, and never narrated. Whether its numbers make
    sense is judged only by the ranges in README.md.
 9. If I make the advised changes myself, I get just the advised flasks, and recover just what was
    promised.
 10. No other changes at spoken totals recover more than the advice.
 11. Asking for advice changes nothing else that I hear.
+12. By the times that I hear, no flask is changed sooner than my delay after it's due.
+13. My delay changes no event, and no event's number.
+14. Without a delay, I hear nothing of one: each change is made as it's due, and is told as changed.
 
 ## Other rules
 - A plateau's band is its highest temperature less its lowest, at the top of the column. Meeting the
@@ -50,15 +55,19 @@
 - Every percentage of a mixture is by volume. The main liquid is named first, and one that would round
   to 0 percent isn't named. Nothing is called 100 percent pure.
 - The run goes in steps of a ten-thousandth of the starting volume, and flasks change between steps.
-  The drop that sets off a change goes into the new flask.
-- Flask changes are made in the order of time. A temperature or a time is reached when it would be
-  spoken, which is to a tenth of a degree or to a second. A volume isn't rounded like that, and is
-  reached when the total is within a millionth of it. If it's missed though the total rounds up to it
-  or beyond, I'm told so.
-- Changes that fall on one step go in this order: by event, by temperature, by time, by volume. Those
-  of one kind go from the lowest number up, however they were typed.
-- A change at the start, at the end or at the moment of another leaves a flask empty, and that's
-  told. A change at an event that doesn't exist is refused.
+  The drop that sets off a change goes into the new flask. With a delay, the drops go into the old
+  one until the step where the change is made.
+- Flask changes are made in the order that they're due. A temperature or a time is reached when it
+  would be spoken, which is to a tenth of a degree or to a second. A volume isn't rounded like that,
+  and is reached when the total is within a millionth of it. If it's never reached though the total
+  rounds up to it or beyond, I'm told so.
+- Changes that are due on one step go in this order: by event, by temperature, by time, by volume.
+  Those of one kind go from the lowest number up, however they were typed.
+- Each change waits from its own due step, so delays don't add up.
+- Missed changes are told before the flasks, by kind in that same order and then as they were typed,
+  whether they were never due or due too late.
+- A change that's made at the start, at the end or on the step of another leaves a flask empty, and
+  that's told. A change at an event that doesn't exist is refused.
 - With `--event`, the flasks are told only if a change was asked for.
 - If an option other than a flask change is given twice, the last one counts.
 - Options are no finer than what's spoken: tenths of a degree or of a percent, whole seconds, and
@@ -71,15 +80,18 @@
   file's name, or an unknown name that has other symbols in it.
 - A setup is refused if it has an unknown field, or two names that differ only in their capitals.
 - Of the sets of changes that recover exactly as much, to the picoliter, the advice has the fewest
-  changes, and then the lower total where they first differ. So where several spoken totals fall on
-  one step, it gives the lowest. Her own changes, band and hold don't affect its totals.
+  changes, and then the lower total where they first differ. So where several spoken totals change
+  the flask on one step, it gives the lowest. Her own changes, band and hold don't affect its totals.
+- The advised changes, and those that they're compared with, are all made with her delay.
 - Finding the advice adds at most two seconds to any run.
 - The advice comes after all else, also with `--event`: the number of changes, the advised flasks at
   her level of detail without the pot, and a line for each liquid in the setup's order. A refused
   command gives no advice.
-- An advised change is placed after the last event at or before its step, with that step's reading.
-- For a liquid that the advice doesn't recover, she hears its highest share of any drop. That can be
-  above the purity, since the advice adds up all the liquids and keeps to spoken totals.
+- An advised change is placed after the last event at or before the step where it's made, with that
+  step's reading.
+- For a liquid that the advice doesn't recover, she hears its highest share of any drop, even the
+  last, which no flask gets. That can be above the purity, since the advice adds up all the liquids,
+  keeps to spoken totals and allows for her delay.
 - If she asked for any change, even one that's missed, each liquid's line says what her flasks recover,
   which can be more than the advice does. It then names each flask of hers whose share is below the
-  purity but is spoken as the purity.
+  purity but is spoken as the purity. If she asked for none, no flask is named so.
