@@ -52,10 +52,20 @@ pub spec fn only_drains(samples: [Sample]) -> Bool {
   }
 }
 
+// Whether the clock never goes back.
+pub spec fn keeps_time(samples: [Sample]) -> Bool {
+  every later in 0..samples.size {
+    every earlier in 0..later { samples[earlier].time <= samples[later].time }
+  }
+}
+
 // The first sample is the first drop. The last one's drop is never collected.
 pub fn run(setup: Setup, steps_per_percent: Int = default_steps_per_percent) -> List<Sample> {
   require steps_per_percent >= 2
-  claim if succeeds { starts_full(result, setup) and only_drains(result) }
+  claim if succeeds {
+    starts_full(result, setup) and only_drains(result) and keeps_time(result)
+  }
+
   claim if succeeds {
     every sample in result { sample.left.size == setup.liquids.size }
   }
@@ -70,7 +80,7 @@ pub fn run(setup: Setup, steps_per_percent: Int = default_steps_per_percent) -> 
   var left = setup.liquids.map(liquid => liquid.volume)
   var samples = List<Sample>(), seconds = 0.0
   for _ in 0..=(100 - setup.leave_percent) * steps_per_percent {
-    invariant only_drains(samples)
+    invariant only_drains(samples) and keeps_time(samples)
     invariant every sample in samples { has_no_more(left, sample.left) }
 
     present = places_above(stock, negligible_share * drop_size)
@@ -81,8 +91,10 @@ pub fn run(setup: Setup, steps_per_percent: Int = default_steps_per_percent) -> 
     )
 
     guess = spread(separation.log_drop, present, left.size, -F64.infinity())
+    time = clock(seconds) else fail Endless {}
+    if samples.last() is some(last) and time < last.time { panic("boiling a drop takes time") }
     samples.push(Sample {
-      time: clock(seconds) else fail Endless {},
+      time,
       thermometer: temperature(separation.top_celsius),
       exact: Point { seconds, celsius: separation.top_celsius },
       pot_temperature: temperature(separation.pot_celsius),

@@ -24,6 +24,7 @@ pub type Story {
   claim plateaus.is_spoken_exactly(@steadiness)
   claim still.starts_full(@samples, @setup)
   claim still.only_drains(@samples)
+  claim still.keeps_time(@samples)
   claim every sample in @samples { sample.left.size == @setup.liquids.size }
 
 pub fn Story.new(
