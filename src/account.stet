@@ -274,8 +274,8 @@ fn stage_by_stage(story: Story, sample: Sample) -> List<Text> {
 fn tell_flasks(story: Story, detail: Detail, collection: Collection) -> List<Text> {
   claim announces_nothing(result)
 
-  var lines = collection.missed.map(change => {
-    "The run ends before {condition(change)}, so that flask change is not made.{near_miss(story, change)}"
+  var lines = collection.missed.map(missed => {
+    "The run ends before {condition(missed.change)}, so that flask change is not made.{near_miss(story, missed.change)}"
   })
 
   for index, flask in collection.flasks {

@@ -285,6 +285,7 @@ test "each flask that's spoken as the purity but is below it is named, and no ot
     amounts => Flask {
       from: 0,
       until: 1,
+      due: 1,
       contents: amounts.map(amount => amount * units.microliter),
       held: amounts.sum() * units.microliter,
       ended_by: none,

@@ -6,7 +6,7 @@ import ./story { Story }
 import ./units { degree, max_volume, microliter, milliliter }
 
 fn flask_of(contents: [Volume]) -> Flask {
-  Flask { from: 0, until: 1, contents, held: contents.sum(), ended_by: none }
+  Flask { from: 0, until: 1, due: 1, contents, held: contents.sum(), ended_by: none }
 }
 
 test "a flask recovers a liquid from exactly the purity up, however large it is" {

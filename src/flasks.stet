@@ -13,13 +13,16 @@ pub type Change =
 pub data Flask {
   from: Size,
   until: Size,
+  due: Size,               // where its change was due, which is `until` unless there's a delay
   contents: List<Volume>,  // for each liquid
   held: Volume,            // all the contents together
   ended_by: Change?,       // none for the flask that's there when the heat is turned off
 }
 
-// `missed` has the changes whose moment never came.
-pub data Collection { flasks: List<Flask>, missed: List<Change> }
+// A change that isn't made. If it was due, the run ended before the delay was over.
+pub data Missed { change: Change, was_due: Bool }
+
+pub data Collection { flasks: List<Flask>, missed: List<Missed> }
 
 spec fn caught(flasks: [Flask], liquid: Int) -> Int {
   flasks.sum(flask => flask.contents.get(liquid) else 0)
@@ -53,9 +56,32 @@ pub spec fn moment(story: Story, change: Change) -> Int {
     else story.samples.size
 }
 
-// Whether every change comes, and each at a later sample than the one before it.
-pub spec fn come_in_order(story: Story, changes: [Change]) -> Bool {
-  (every change in changes { moment(story, change) < story.samples.size })
+// Whether the delay is over at the sample `at`, by the spoken times, for a change that was due at
+// the sample `due`.
+pub spec fn has_waited(story: Story, due: Int, delay: Duration, at: Int) -> Bool {
+  0 <= due <= at < story.samples.size
+    and units.to_second(story.samples[at].time) - units.to_second(story.samples[due].time) >= delay
+}
+
+// The first sample at which the delay is over, or the number of samples if there's none.
+pub spec fn end_of_wait(story: Story, due: Int, delay: Duration) -> Int {
+  opaque
+
+  claim result == story.samples.size or has_waited(story, due, delay, result)
+  claim every earlier in 0..result { not has_waited(story, due, delay, earlier) }
+
+  range_list(0, story.samples.size).find_where(at => has_waited(story, due, delay, at))
+    else story.samples.size
+}
+
+// The sample at which a change is made, or the number of samples if there's none.
+pub spec fn made_at(story: Story, change: Change, delay: Duration) -> Int {
+  end_of_wait(story, moment(story, change), delay)
+}
+
+// Whether every change is made, and each is due at a later sample than the one before it.
+pub spec fn come_in_order(story: Story, changes: [Change], delay: Duration) -> Bool {
+  (every change in changes { made_at(story, change, delay) < story.samples.size })
     and every at in 1..changes.size { moment(story, changes[at - 1]) < moment(story, changes[at]) }
 }
 
@@ -71,9 +97,18 @@ spec fn times_made(flasks: [Flask], change: Change) -> Int {
   flasks.count(flask => flask.ended_by == some(change))
 }
 
-spec fn ends_when_due(story: Story, flask: Flask) -> Bool {
+spec fn times_missed(missed: [Missed], change: Change) -> Int {
+  missed.count(one => one.change == change)
+}
+
+spec fn ends_on_time(story: Story, flask: Flask, delay: Duration) -> Bool {
   change = flask.ended_by else return flask.until == story.samples.size - 1
-  is_first_due(story, change, flask.until)
+  is_first_due(story, change, flask.due) and flask.until == end_of_wait(story, flask.due, delay)
+}
+
+spec fn is_rightly_missed(story: Story, missed: Missed, delay: Duration) -> Bool {
+  missed.was_due != is_never_due(story, missed.change)
+    and made_at(story, missed.change, delay) == story.samples.size
 }
 
 // Whether one change waits for less than another of its own kind.
@@ -107,8 +142,9 @@ pub spec fn holds_its_drops(story: Story, flask: Flask) -> Bool {
     }
 }
 
-// Makes the changes in the order that their moments come, whatever order they're given in.
-pub fn collect(story: Story, changes: [Change]) -> Collection {
+// Makes the changes in the order that their moments come, whatever order they're given in. Each
+// waits for the delay from its own moment.
+pub fn collect(story: Story, changes: [Change], delay: Duration = 0s) -> Collection {
   // The flasks and the pot together hold just what was poured in, of each liquid.
   claim if succeeds {
     every at, liquid in story.setup.liquids {
@@ -120,17 +156,26 @@ pub fn collect(story: Story, changes: [Change]) -> Collection {
   claim if succeeds { result.flasks.size - 1 + result.missed.size == changes.size }
   claim if succeeds {
     every change: Change {
-      times_made(result.flasks, change) + result.missed.count_of(change) == changes.count_of(change)
+      times_made(result.flasks, change) + times_missed(result.missed, change)
+        == changes.count_of(change)
     }
   }
 
-  // A change is made at the first moment that it's due, and is missed only if it never is.
+  // A change is made as soon as the delay is over, counting from the first moment that it's due.
+  // It's missed only if it's never due, or if the run ends first.
   claim if succeeds {
-    every flask in result.flasks { ends_when_due(story, flask) }
+    every flask in result.flasks { ends_on_time(story, flask, delay) }
   }
 
   claim if succeeds {
-    every change in result.missed { is_never_due(story, change) }
+    every one in result.missed { is_rightly_missed(story, one, delay) }
+  }
+
+  // With no delay, a change is made at the very sample where it's due, even if others are spoken as
+  // the same second, and is missed only if it's never due.
+  claim if succeeds and delay == 0s {
+    (every flask in result.flasks { flask.until == flask.due })
+      and every one in result.missed { not one.was_due }
   }
 
   // She never hears of a later event, reading, time or total before an earlier one.
@@ -141,9 +186,9 @@ pub fn collect(story: Story, changes: [Change]) -> Collection {
   }
 
   // Changes that are given in the order that they come are all made, in that order.
-  claim if succeeds and come_in_order(story, changes) {
+  claim if succeeds and come_in_order(story, changes, delay) {
     result.flasks.size == changes.size + 1
-      and every at, change in changes { result.flasks[at].until == moment(story, change) }
+      and every at, change in changes { result.flasks[at].until == made_at(story, change, delay) }
   }
 
   // Every flask but the last is ended by one of the changes.
@@ -153,7 +198,7 @@ pub fn collect(story: Story, changes: [Change]) -> Collection {
       and every flask in result.flasks[..result.flasks.size - 1] {
         flask.ended_by is some(change)
           and changes.has(change)
-          and is_first_due(story, change, flask.until)
+          and flask.until == made_at(story, change, delay)
       }
   }
 
@@ -166,85 +211,103 @@ pub fn collect(story: Story, changes: [Change]) -> Collection {
   // Only a change at an event that doesn't exist is refused.
   claim fails == changes.any(change => names_no_event(story, change))
 
-  Schedule { due, missed } = schedule(story, changes)
+  Schedule { swaps, missed } = schedule(story, changes, delay)
   var flasks = List<Flask>(), from: Size = 0
-  for index, (until, change) in due {
+  for index, swap in swaps {
     invariant every at, liquid in story.setup.liquids {
       caught(flasks, at) + story.samples[from].left[at] == liquid.volume
     }
 
     invariant flasks.size == index and take_turns(flasks)
-    invariant from == if index == 0 { 0 } else { due[index - 1].0 }
-    invariant every at, flask in flasks { flask.ended_by == some(due[at].1) }
-    invariant every at, flask in flasks { flask.until == due[at].0 }
+    invariant from == if index == 0 { 0 } else { swaps[index - 1].made }
+    invariant every at, flask in flasks { flask.ended_by == some(swaps[at].change) }
+    invariant every at, flask in flasks {
+      flask.until == swaps[at].made and flask.due == swaps[at].due
+    }
+
     invariant index == 0 or from == flasks[index - 1].until
 
-    flasks.push(fill(story, from, until, change))
-    from = until
+    flasks.push(fill(story, from, swap.due, swap.made, swap.change))
+    from = swap.made
   }
 
-  flasks.push(fill(story, from, story.samples.size - 1, none))
+  last = story.samples.size - 1
+  flasks.push(fill(story, from, last, last, none))
   Collection { flasks, missed }
 }
 
-fn fill(story: Story, from: Size, until: Size, ended_by: Change?) -> Flask {
+fn fill(story: Story, from: Size, due: Size, until: Size, ended_by: Change?) -> Flask {
   contents = story.collected(from, until)
-  Flask { from, until, held: contents.sum(), contents, ended_by }
+  Flask { from, until, due, held: contents.sum(), contents, ended_by }
 }
 
-// The changes that will be made, each with its sample and in that order, and those that won't.
-data Schedule { due: List<(Size, Change)>, missed: List<Change> }
+// A change that will be made, with the samples at which it's due and made.
+data Swap { change: Change, due: Size, made: Size }
 
-spec fn times_due(due: [(Size, Change)], change: Change) -> Int {
-  due.count(one => one.1 == change)
+// The changes that will be made, in that order, and those that won't, in the order given.
+data Schedule { swaps: List<Swap>, missed: List<Missed> }
+
+spec fn times_swapped(swaps: [Swap], change: Change) -> Int {
+  swaps.count(swap => swap.change == change)
 }
 
-fn schedule(story: Story, changes: [Change]) -> Schedule {
+spec fn is_on_time(story: Story, swap: Swap, delay: Duration) -> Bool {
+  is_first_due(story, swap.change, swap.due)
+    and swap.made == end_of_wait(story, swap.due, delay) < story.samples.size
+}
+
+fn schedule(story: Story, changes: [Change], delay: Duration) -> Schedule {
   claim fails == changes.any(change => names_no_event(story, change))
   claim if succeeds {
-    result.due.size + result.missed.size == changes.size
-      and (every at in 1..result.due.size { result.due[at - 1].0 <= result.due[at].0 })
-      and (every one in result.due { is_first_due(story, one.1, one.0) })
-      and (every change in result.missed { is_never_due(story, change) })
+    result.swaps.size + result.missed.size == changes.size
+      and (every at in 1..result.swaps.size { result.swaps[at - 1].made <= result.swaps[at].made })
+      and (every swap in result.swaps { is_on_time(story, swap, delay) })
+      and (every one in result.missed { is_rightly_missed(story, one, delay) })
   }
 
   claim if succeeds {
     every change: Change {
-      times_due(result.due, change) + result.missed.count_of(change) == changes.count_of(change)
+      times_swapped(result.swaps, change) + times_missed(result.missed, change)
+        == changes.count_of(change)
     }
   }
 
   claim if succeeds {
-    every at, one in result.due {
-      every earlier in 0..at { not is_sooner(one.1, result.due[earlier].1) }
+    every at, swap in result.swaps {
+      every earlier in 0..at { not is_sooner(swap.change, result.swaps[earlier].change) }
     }
   }
 
   claim if succeeds {
-    every one in result.due { changes.has(one.1) }
+    every swap in result.swaps { changes.has(swap.change) }
   }
 
-  claim if succeeds and come_in_order(story, changes) {
-    result.due.size == changes.size
-      and every at, change in changes { result.due[at].0 == moment(story, change) }
+  claim if succeeds and come_in_order(story, changes, delay) {
+    result.swaps.size == changes.size
+      and every at, change in changes { result.swaps[at].due == moment(story, change) }
   }
 
-  var due = List<(Size, Change)>(), missed = List<Change>()
+  var swaps = List<Swap>(), missed = List<Missed>()
   for index, change in changes {
-    invariant if come_in_order(story, changes) {
-      due.size == index and every at, one in due { one.0 == moment(story, changes[at]) }
+    invariant if come_in_order(story, changes, delay) {
+      swaps.size == index and every at, swap in swaps { swap.due == moment(story, changes[at]) }
     }
 
-    if moment_of(story, change) is some(at) { due.push((at, change)) } else { missed.push(change) }
+    first_due = moment_of(story, change)
+    if first_due is some(due) and after_delay(story, due, delay) is some(made) {
+      swaps.push(Swap { change, due, made })
+    } else {
+      missed.push(Missed { change, was_due: first_due is not none })
+    }
   }
 
-  spec unsorted = due
-  due.sort_by(((at, change)) => (at, rank(change)))
-  prove if come_in_order(story, changes) { due == unsorted }
-  Schedule { due, missed }
+  spec unsorted = swaps
+  swaps.sort_by(swap => (swap.due, rank(swap.change)))
+  prove if come_in_order(story, changes, delay) { swaps == unsorted }
+  Schedule { swaps, missed }
 }
 
-// Changes that fall on one sample go by their kind, and then by what they wait for.
+// Changes that are due at one sample go by their kind, and then by what they wait for.
 fn rank(change: Change) -> (Int, Int) {
   match change {
     :at_event(number) => (0, number)
@@ -279,6 +342,21 @@ fn moment_of(story: Story, change: Change) -> Size? {
       if at < samples.size { at } else { none }
     }
   }
+}
+
+// The sample at which a change is made, if it's due at the sample `due` and the run lasts that
+// long.
+pub fn after_delay(story: Story, due: Size, delay: Duration) -> Size? {
+  claim if result is some(at) {
+    at == end_of_wait(story, due, delay) < story.samples.size
+  } else {
+    end_of_wait(story, due, delay) == story.samples.size
+  }
+
+  start = units.to_second(story.samples[due].time)
+  rest = story.samples[due..]
+  steps = rest.partition_point(sample => units.to_second(sample.time) - start < delay)
+  if steps < rest.size { due + steps } else { none }
 }
 
 // How much has to be collected to reach a total. The solver may leave a round volume short by far

@@ -44,7 +44,8 @@ test "the last numbers of the account are reached, and anything beyond them is m
     :at_volume(95_001 * units.microliter),
   ]
   collection = collect(story, reached + beyond)
-  expect collection.flasks.size == 4 and collection.missed == beyond
+  expect collection.flasks.size == 4
+  expect collection.missed == beyond.map(change => Missed { change, was_due: false })
 }
 
 test "a change at the start, or at the moment of another, leaves a flask empty" {
@@ -96,4 +97,76 @@ test "changing at the changes of purity gives pure flasks, and loses nothing" (
   for at, liquid in story.setup.liquids {
     expect flasks.sum(flask => Int(flask.contents[at])) + left[at] == liquid.volume
   }
+}
+
+fn spoken_seconds(story: Story, at: Size) -> Int {
+  (story.samples[at].time.micros() + 500_000) / 1_000_000
+}
+
+// A hundred times the heat, so that several steps are spoken as each second.
+fn quick_story() -> Story {
+  story_of(Setup { ..samples.benzene_toluene(), watts: 5000.0 })
+}
+
+test "with no delay, a change is made at its own step, among others of the same second" {
+  changes = List.filled_by(190, at => Change.at_volume((at + 1) * milliliter / 2))
+  for at, flask in collect(quick_story(), changes).flasks[..190] {
+    expect flask.due == flask.until == at + 1
+  }
+}
+
+test "changes that land on one step keep the order that they were due in" {
+  story = quick_story()
+  sooner = Change.at_volume(story.collected(0, story.events[3].at - 1).sum())
+  [first, second, _] = collect(story, [:at_event(4), sooner], 5s).flasks else panic("both are made")
+  expect first.ended_by == sooner and first.due + 1 == second.due
+  expect first.until == second.until and first.held > 0 and second.held == 0
+}
+
+test "a delay that ends on the last step is in time, and any longer one is too late" {
+  story = story_of(samples.benzene_toluene())
+  last = story.samples.size - 1
+  rest = 1s * (spoken_seconds(story, last) - spoken_seconds(story, story.events[3].at))
+  expect collect(story, [:at_event(4)], rest).flasks.map(flask => flask.until) == [last, last]
+  expect collect(story, [:at_event(4), :at_time(9h)], each(rest + 1s, units.max_time)).missed == [
+    Missed { change: :at_event(4), was_due: true },
+    Missed { change: :at_time(9h), was_due: false },
+  ]
+}
+
+type Percent = Int where 0 <= it <= 110
+type Watts = Int where 1 <= it <= 20_000
+
+test "each change waits from its own due step, until the first that's late enough" (
+  experiment: Experiment,
+  watts: Watts,
+  marks: List<Percent>,
+  wait: Percent,
+) {
+  story = story_of(Setup { ..experiment.setup(), watts: F64(watts) })
+  last = story.samples.size - 1
+  seconds = 1 + spoken_seconds(story, last) * wait / 200
+  changes = marks.flat_map(mark => [
+    Change.at_event(1 + mark % story.events.size),
+    Change.at_temperature(story.samples[last * mark / 110].thermometer),
+    Change.at_time(story.samples[last].time / 100 * mark),
+    Change.at_volume(story.samples[0].left.sum() * mark / 100),
+  ])
+
+  // This takes the changes as they're made with no delay, and walks on from each.
+  var expected = List<(Change?, Size, Size)>(), too_late = 0
+  for flask in collect(story, changes).flasks {
+    if flask.ended_by is none { continue }
+    var at = flask.until
+    while at <= last and spoken_seconds(story, at) < spoken_seconds(story, flask.until) + seconds {
+      at += 1
+    }
+
+    if at <= last { expected.push((flask.ended_by, flask.until, at)) } else { too_late += 1 }
+  }
+
+  delayed = collect(story, changes, 1s * seconds)
+  expect delayed.flasks.map(flask => (flask.ended_by, flask.due, flask.until))
+    == expected + [(none, last, last)]
+  expect delayed.missed.count(one => one.was_due) == too_late
 }

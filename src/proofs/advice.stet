@@ -229,7 +229,7 @@ proof fn advice_recovers_the_plan(
 
   prove every index in 0..stops.size { is_stop(totals, stops[index]) }
   prove every index, stop in stops { flasks.moment(story, changes[index]) == stop }
-  prove flasks.come_in_order(story, changes)
+  prove flasks.come_in_order(story, changes, 0s)
 
   if flasks.collect(story, changes) returns advised {
     filled = advised.flasks
