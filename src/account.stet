@@ -2,7 +2,7 @@
 // step from line to line.
 import ./advice
 import ./events { Event }
-import ./flasks { Change, Collection, Flask }
+import ./flasks { Change, Collection, Flask, Missed }
 import ./plateaus { Stretch }
 import ./still { Sample }
 import ./story { Story }
@@ -35,6 +35,7 @@ pub fn answer(
   detail: Detail,
   event: Int?,
   changes: [Change],
+  delay: Duration = 0s,
   advise: Bool = false,
 ) -> List<Text> {
   claim if succeeds {
@@ -45,10 +46,13 @@ pub fn answer(
     }
   }
 
-  // The flasks that are told are worked out from just the changes that she asked for.
-  claim before tell_flasks(_, _, collection) { flasks.collect(story, changes) returned collection }
+  // The flasks that are told are worked out from just the changes that she asked for, and her
+  // delay.
+  claim before tell_flasks(_, _, collection) {
+    flasks.collect(story, changes, delay) returned collection
+  }
 
-  hers = flasks.collect(story, changes)
+  hers = flasks.collect(story, changes, delay)
   var lines = if event is some(number) {
     tell_event(story, detail, story.event_index(number))
   } else {
@@ -71,9 +75,10 @@ pub proof fn advice_changes_nothing_else(
   detail: Detail,
   event: Int?,
   changes: [Change],
+  delay: Duration,
 ) {
-  claim if answer(story, detail, event, changes, true) returns advised {
-    answer(story, detail, event, changes, false).is_prefix_of(advised)
+  claim if answer(story, detail, event, changes, delay, true) returns advised {
+    answer(story, detail, event, changes, delay, false).is_prefix_of(advised)
   }
 }
 
@@ -274,15 +279,21 @@ fn stage_by_stage(story: Story, sample: Sample) -> List<Text> {
 fn tell_flasks(story: Story, detail: Detail, collection: Collection) -> List<Text> {
   claim announces_nothing(result)
 
-  var lines = collection.missed.map(missed => {
-    "The run ends before {condition(missed.change)}, so that flask change is not made.{near_miss(story, missed.change)}"
-  })
-
+  var lines = collection.missed.map(missed => tell_missed(story, missed))
   for index, flask in collection.flasks {
     lines.append(tell_flask(story, detail, :hers, index + 1, flask))
   }
 
   lines + ["The pot is left with {contents(story, story.samples[story.samples.size - 1].left)}."]
+}
+
+fn tell_missed(story: Story, missed: Missed) -> Text {
+  rest = "{condition(missed.change)}, so that flask change is not made."
+  if missed.was_due {
+    "The run ends too soon after {rest}"
+  } else {
+    "The run ends before {rest}{near_miss(story, missed.change)}"
+  }
 }
 
 // A volume has to be really reached, so the total that she hears may seem to be enough.
@@ -300,13 +311,7 @@ type Whose = hers | advised
 fn tell_flask(story: Story, detail: Detail, whose: Whose, number: Int, flask: Flask) -> List<Text> {
   claim announces_nothing(result)
 
-  ending = match flask.ended_by {
-    some(:at_time(_)) => "is changed {when(story, flask.until)}"
-    some(change) => "is changed {when(story, flask.until)}, when {condition(change)}"
-    none => "stays until the heat is turned off"
-  }
-
-  told = "{number} {ending}. It holds {contents(story, flask.contents)}."
+  told = "{number} {ending(story, flask)}. It holds {contents(story, flask.contents)}."
   var lines: List<Text> = match whose {
     :hers => ["Flask {told}"]
     :advised => ["Advised flask {told}{landmark(story, flask)}"]
@@ -323,6 +328,17 @@ fn tell_flask(story: Story, detail: Detail, whose: Whose, number: Int, flask: Fl
   }
 
   lines + ["Its drops came over {span_of(story, drops).words()}.", "It caught {listed(recovered)}."]
+}
+
+// Any delay puts a change at a later sample than the one where it's due.
+fn ending(story: Story, flask: Flask) -> Text {
+  change = flask.ended_by else return "stays until the heat is turned off"
+  cue = if change is :at_time(_) { "" } else { ", when {condition(change)}" }
+  if flask.due == flask.until {
+    "is changed {when(story, flask.until)}{cue}"
+  } else {
+    "is due {when(story, flask.due)}{cue}, and is changed {when(story, flask.until)}"
+  }
 }
 
 // Places an advised change among the things that she can listen for.

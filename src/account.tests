@@ -384,3 +384,51 @@ test "a change on an event's own step comes after the last event there" {
     == [" The change comes after event 2", " The change comes after event 4", ""]
   expect landmark(story, Flask { ..filled[1], until: filled[1].until - 1 }).contains(" event 3,")
 }
+
+fn heard_time(line: Str, verb: Str) -> Duration {
+  words = listener.between(line, " is {verb} at ", ".").cut(',').0 + ""
+  if words == "the start" { 0s } else { listener.time(words) }
+}
+
+test "by the times that I hear, no flask is changed before my delay is over, and no event moves" (
+  experiment: Experiment,
+  detail: Detail,
+  marks: List<Percent>,
+  wait: Percent,
+) {
+  story = story_of(experiment.setup())
+  end = story.samples[story.samples.size - 1]
+  delay = (end.time / 200 * wait).round_down(1s) + 1s
+  changes = marks.flat_map(mark => [
+    Change.at_event(1 + mark % story.events.size),
+    Change.at_temperature(end.thermometer - (100 - mark) * 500),
+    Change.at_time((end.time / 100 * mark).round_down(1s) + 1s),
+    Change.at_volume((1 + mark * mark * mark) * units.microliter),
+  ])
+
+  lines = answer(story, detail, none, changes, delay)
+  told = tell(story, detail)
+  expect lines[..told.size] == told
+  for line in lines[told.size..] { expect_speakable(line) }
+
+  // Each flask is due just when it's changed with no delay, as long as there's time for it.
+  prompt = answer(story, detail, none, changes).filter(line => line.contains(" is changed "))
+  delayed = lines.filter(line => line.contains(" is changed "))
+  expect delayed.map(line => heard_time(line, "due"))
+    == prompt
+      .map(line => heard_time(line, "changed"))
+      .filter(due => due + delay <= end.time + 500ms)
+  expect delayed.size + lines.count(line => line.starts_with("The run ends too soon after "))
+    == prompt.size
+  for line in delayed {
+    expect heard_time(line, "changed") - heard_time(line, "due") >= delay
+  }
+}
+
+test "a total that's reached too late for the delay isn't said to fall short" {
+  changes: List<Change> = [:at_volume(95 * units.milliliter), :at_temperature(110_600)]
+  expect answer(story_of(samples.benzene_toluene()), :short, 1, changes, 30m)[1..3] == [
+    "The run ends too soon after the total collected reaches 95 milliliters, so that flask change is not made.",
+    "The run ends too soon after the thermometer reaches 110.6 degrees Celsius, so that flask change is not made.",
+  ]
+}

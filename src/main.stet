@@ -24,7 +24,7 @@ fn narrate(chosen: Options) -> List<Text> {
       and steps == still.default_steps_per_percent
   }
 
-  claim before account.answer(_, detail, event, changes, advise) {
+  claim before account.answer(_, detail, event, changes, _, advise) {
     detail == chosen.detail
       and event == chosen.event
       and changes == chosen.changes()
@@ -32,7 +32,7 @@ fn narrate(chosen: Options) -> List<Text> {
   }
 
   story = Story.new(setup.read(io.read(chosen.setup.path())), chosen.steadiness(), chosen.purity)
-  account.answer(story, chosen.detail, chosen.event, chosen.changes(), chosen.advise)
+  account.answer(story, chosen.detail, chosen.event, chosen.changes(), advise: chosen.advise)
 }
 
 spec fn one_on_each_line(lines: [Text]) -> [u8] { lines.flat_map(line => "{line}\n".bytes) }
@@ -52,7 +52,7 @@ fn print(lines: [Text]) {
 fn run() {
   // What's printed is the whole answer to what she chose, and nothing else.
   claim if succeeds {
-    narrate never called or any account.answer(_, _, _, _, _) returned lines {
+    narrate never called or any account.answer(_, _, _, _, _, _) returned lines {
       io.printed() == one_on_each_line(lines)
     }
   }
