@@ -52,6 +52,9 @@ pub fn answer(
     flasks.collect(story, changes, delay) returned collection
   }
 
+  // The advice is for that same delay.
+  claim before tell_advice(_, _, wait, _) { wait == delay }
+
   hers = flasks.collect(story, changes, delay)
   var lines = if event is some(number) {
     tell_event(story, detail, story.event_index(number))
@@ -62,7 +65,7 @@ pub fn answer(
   if event is none or not changes.is_empty() { lines.append(tell_flasks(story, detail, hers)) }
   if advise {
     lines.append(
-      tell_advice(story, detail, if changes.is_empty() { none } else { hers.flasks[..] })
+      tell_advice(story, detail, delay, if changes.is_empty() { none } else { hers.flasks[..] })
     )
   }
 
@@ -349,25 +352,25 @@ fn landmark(story: Story, flask: Flask) -> Text {
 }
 
 // `hers` is none if she asked for no change.
-fn tell_advice(story: Story, detail: Detail, hers: [Flask]?) -> List<Text> {
+fn tell_advice(story: Story, detail: Detail, delay: Duration, hers: [Flask]?) -> List<Text> {
   claim if succeeds { announces_nothing(result) }
 
   // The flasks that are advised, and that its promises come from, are those that she'd get by
-  // asking for the best changes herself.
-  claim before flasks.collect(run, asked) {
-    identical(run, story) and advice.best_changes(story) returned asked
+  // asking for the best changes herself, with her delay.
+  claim before flasks.collect(run, asked, wait) {
+    identical(run, story) and wait == delay and advice.best_changes(story, delay) returned asked
   }
 
   claim before tell_flask(_, _, _, number, flask) {
-    any flasks.collect(_, _) returned got { got.flasks.get(number - 1) == some(flask) }
+    any flasks.collect(_, _, _) returned got { got.flasks.get(number - 1) == some(flask) }
   }
 
   claim before promise(_, filled, _) {
-    any flasks.collect(_, _) returned got { got.flasks == filled }
+    any flasks.collect(_, _, _) returned got { got.flasks == filled }
   }
 
-  changes = advice.best_changes(story)
-  advised = flasks.collect(story, changes).flasks
+  changes = advice.best_changes(story, delay)
+  advised = flasks.collect(story, changes, delay).flasks
   count = if changes.is_empty() {
     "no flask changes"
   } else {

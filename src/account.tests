@@ -1,6 +1,6 @@
 import ./listener
 import ./plateaus { Steadiness }
-import ./samples { Experiment }
+import ./samples { Experiment, Wait }
 import ./setup { Setup }
 
 const usual = Steadiness { band: 1000, hold: 2m }
@@ -317,12 +317,14 @@ test "advice only adds lines at the end, and they can be spoken" (
   detail: Detail,
   one_event: Bool,
   changes: List<Change>,
+  wait: Wait,
 ) {
   story = story_of(experiment.setup())
   event = if one_event { some(2) } else { none }
   possible = without_missing_events(story, changes)
-  plain = answer(story, detail, event, possible)
-  advised = answer(story, detail, event, possible, advise: true)
+  delay = each(0s, wait.delay(story))
+  plain = answer(story, detail, event, possible, delay)
+  advised = answer(story, detail, event, possible, delay, advise: true)
   expect advised[..plain.size] == plain
   expect advised[plain.size].starts_with("The advice for 95 percent purity has ")
   for line in advised[plain.size..] { expect_speakable(line) }
@@ -342,18 +344,20 @@ fn heard_changes(lines: [Text]) -> List<Change> {
 test "making the advised changes gives just the advised flasks, and what was promised" (
   experiment: Experiment,
   purity: events.Purity,
+  wait: Wait,
 ) {
   story = Story.new(experiment.setup(), usual, purity, steps_per_percent: 2)
-  advised = tell_advice(story, :full, none)
+  delay = each(0s, wait.delay(story))
+  advised = tell_advice(story, :full, delay, none)
   changes = heard_changes(advised)
-  collection = flasks.collect(story, changes)
+  collection = flasks.collect(story, changes, delay)
   hers = tell_flasks(story, :full, collection)
   count = story.setup.liquids.size
   expect hers[..hers.size - 1] == advised[1..advised.size - count].map(line => {
     line.replace("Advised flask ", "Flask ").cut_text(" The change comes after ").0 + ""
   })
 
-  for line in tell_advice(story, :full, collection.flasks).last_items(count) {
+  for line in tell_advice(story, :full, delay, collection.flasks).last_items(count) {
     promised = if line.contains("recovers no ") {
       "none"
     } else {
@@ -374,7 +378,7 @@ test "her changes, band and hold don't affect the advised totals" (
   story = Story.new(experiment.setup(), steadiness, 95, steps_per_percent: 2)
   expect heard_changes(
     answer(story, :short, none, without_missing_events(story, changes), advise: true)
-  ) == heard_changes(tell_advice(story_of(experiment.setup()), :short, none))
+  ) == heard_changes(tell_advice(story_of(experiment.setup()), :short, 0s, none))
 }
 
 test "a change on an event's own step comes after the last event there" {
@@ -394,11 +398,11 @@ test "by the times that I hear, no flask is changed before my delay is over, and
   experiment: Experiment,
   detail: Detail,
   marks: List<Percent>,
-  wait: Percent,
+  wait: Wait,
 ) {
   story = story_of(experiment.setup())
   end = story.samples[story.samples.size - 1]
-  delay = (end.time / 200 * wait).round_down(1s) + 1s
+  delay = wait.delay(story)
   changes = marks.flat_map(mark => [
     Change.at_event(1 + mark % story.events.size),
     Change.at_temperature(end.thermometer - (100 - mark) * 500),

@@ -38,32 +38,32 @@ spec fn are_at_spoken_totals(changes: [Change]) -> Bool {
 }
 
 // The changes at spoken totals that recover the most, adding up all the liquids. Of those that tie,
-// these are the fewest, and then the lowest.
-pub fn best_changes(story: Story) -> List<Change> {
+// these are the fewest, and then the lowest. Each is made after the delay, as hers would be.
+pub fn best_changes(story: Story, delay: Duration) -> List<Change> {
   claim are_at_spoken_totals(result)
 
   // No other changes at spoken totals recover more, in any number or order.
   claim every others: List<Change> {
     if are_at_spoken_totals(others)
-        and flasks.collect(story, others) returns theirs
-        and flasks.collect(story, result) returns advised {
+        and flasks.collect(story, others, delay) returns theirs
+        and flasks.collect(story, result, delay) returns advised {
       all_recovered(theirs.flasks, story.purity) <= all_recovered(advised.flasks, story.purity)
     }
   }
 
-  totals = spoken_totals(story)
+  totals = delayed(story, spoken_totals(story), delay)
   plans = best_plans(story.samples, totals, story.purity)
   stops = stops_of(plans)
   changes = stops.map(
     at => Change.at_volume(totals[at] else panic("a plan changes flasks only at spoken totals"))
   )
-  proof advice_recovers_the_plan(story, totals, plans, stops, changes)
+  proof advice_recovers_the_plan(story, delay, totals, plans, stops, changes)
   prove every others: List<Change> {
-    if are_at_spoken_totals(others) and flasks.collect(story, others) returns theirs {
+    if are_at_spoken_totals(others) and flasks.collect(story, others, delay) returns theirs {
       all_recovered(theirs.flasks, story.purity) <= plans[0].recovered
     }
   } by {
-    nothing_beats_the_plan(story, totals, plans, others)
+    nothing_beats_the_plan(story, delay, totals, plans, others)
   }
 
   changes
@@ -74,7 +74,7 @@ spec fn is_spoken(total: Int) -> Bool {
   total > 0 and total % (if total < 1_000_000_000 { 1_000_000 } else { 100_000_000 }) == 0
 }
 
-// For each sample, the lowest spoken total that changes the flask there, if any does.
+// For each sample, the lowest spoken total that's first reached there, if any is.
 fn spoken_totals(story: Story) -> List<Volume?> {
   claim result.size == story.samples.size
   claim every at, lowest in result {
@@ -115,6 +115,32 @@ fn spoken_totals(story: Story) -> List<Volume?> {
   }
 
   totals
+}
+
+// Moves each total from the sample where it's due to the one where it changes the flask. Of several
+// that land on one sample, the earliest stays, which is the lowest.
+fn delayed(story: Story, totals: [Volume?], delay: Duration) -> List<Volume?> {
+  proved require totals.size == story.samples.size
+  claim result.size == totals.size
+  claim every at, landed in result {
+    landed is none or any due, total in totals {
+      total == landed and flasks.end_of_wait(story, due, delay) == at
+    }
+  }
+
+  claim every due, total in totals {
+    at = flasks.end_of_wait(story, due, delay)
+    if total is not none and at < result.size { result[at] is not none }
+  }
+
+  var landed = List<Volume?>.filled(totals.size, none)
+  for due, total in reverse totals {
+    if total is not none and flasks.after_delay(story, due, delay) is some(at) {
+      landed[at] = total
+    }
+  }
+
+  landed
 }
 
 // A way to collect the rest of a run: what it recovers, in how many flasks, and the sample at which

@@ -1,6 +1,6 @@
 import ./flasks { Change }
 import ./plateaus { Steadiness }
-import ./samples { Experiment }
+import ./samples { Experiment, Wait }
 import ./setup { Setup }
 import ./story { Story }
 import ./units { degree, max_volume, microliter, milliliter }
@@ -42,10 +42,10 @@ fn every_spoken_total(story: Story) -> List<Volume> {
 }
 
 // Each step where a spoken total changes the flask, with the lowest that does, by trying them all.
-fn stops_by_trial(story: Story) -> List<(Size, Volume)> {
+fn stops_by_trial(story: Story, delay: Duration) -> List<(Size, Volume)> {
   changes = every_spoken_total(story).map(total => Change.at_volume(total))
   var stops = List<(Size, Volume)>()
-  for flask in flasks.collect(story, changes).flasks {
+  for flask in flasks.collect(story, changes, delay).flasks {
     if flask.ended_by is some(:at_volume(total)) and flask.from < flask.until {
       stops.push((flask.until, total))
     }
@@ -59,12 +59,13 @@ test "a step's total is the lowest spoken one that changes the flask there" {
   setup.liquids[0].volume = each(1, 137, 1500, 7777, 40_000) * microliter
   setup.liquids[1].volume = setup.liquids[0].volume
   story = story_of(setup)
+  delay = each(0s, 1s, 20s, 9h)
   var stops = List<(Size, Volume)>()
-  for at, total in spoken_totals(story) {
+  for at, total in delayed(story, spoken_totals(story), delay) {
     if total is some(lowest) { stops.push((at, lowest)) }
   }
 
-  expect stops == stops_by_trial(story)
+  expect stops == stops_by_trial(story, delay)
 }
 
 // What one flask recovers, from the ticket's words.
@@ -142,8 +143,9 @@ test "no set of changes beats the advice, whatever the drops hold" (
 }
 
 // Works forward, and keeps the best totals that end at each stop. It tries every flask.
-fn best_of_every_flask(story: Story) -> List<Change> {
-  stops: List<(Size, Volume)> = [(0, 0)] + stops_by_trial(story) + [(story.samples.size - 1, 0)]
+fn best_of_every_flask(story: Story, delay: Duration) -> List<Change> {
+  stops: List<(Size, Volume)> =
+    [(0, 0)] + stops_by_trial(story, delay) + [(story.samples.size - 1, 0)]
   var best: List<(Int, Int, List<Volume>)> = [standing(0, [])]
   for index in 1..stops.size {
     (until, total) = stops[index]
@@ -166,10 +168,13 @@ test "the advice for a real run is what a slow search finds" (
   experiment: Experiment,
   poured: [Microliters; 4],
   purity: Purity,
+  wait: Wait,
 ) {
   set_time_limit(120s)
   var setup = experiment.setup()
   for at, edit liquid in setup.liquids { liquid.volume = poured[at] * microliter }
   story = story_of(setup, purity)
-  expect best_changes(story) == best_of_every_flask(story)
+  for delay in [0s, wait.delay(story)] {
+    expect best_changes(story, delay) == best_of_every_flask(story, delay)
+  }
 }

@@ -1,5 +1,5 @@
 import ./plateaus { Steadiness }
-import ./samples { Experiment }
+import ./samples { Experiment, Wait }
 import ./setup { Setup }
 import ./story { NoSuchEvent }
 import ./units { degree, milliliter }
@@ -141,11 +141,11 @@ test "each change waits from its own due step, until the first that's late enoug
   experiment: Experiment,
   watts: Watts,
   marks: List<Percent>,
-  wait: Percent,
+  wait: Wait,
 ) {
   story = story_of(Setup { ..experiment.setup(), watts: F64(watts) })
   last = story.samples.size - 1
-  seconds = 1 + spoken_seconds(story, last) * wait / 200
+  seconds = wait.delay(story).seconds()
   changes = marks.flat_map(mark => [
     Change.at_event(1 + mark % story.events.size),
     Change.at_temperature(story.samples[last * mark / 110].thermometer),

@@ -1,5 +1,6 @@
 // Setups that the tests of several modules share.
 import ./setup { Setup }
+import ./story { Story }
 import ./units
 import ./vapor { Curve }
 
@@ -46,4 +47,14 @@ pub fn Experiment.setup(self) -> Setup {
   }
 
   Setup { ..benzene_toluene(), liquids, stages: @stages, returned_percent: @reflux.percent }
+}
+
+// A delay that suits a run of any length: whole seconds, from 1 up to more than the run takes.
+pub data Wait { length: WaitLength }
+
+pub type WaitLength = Int where 0 <= it <= 105
+
+pub fn Wait.delay(self, story: Story) -> Duration {
+  run = story.samples[story.samples.size - 1].time
+  (run / 10_000 * (@length * @length)).round_down(1s) + 1s
 }

@@ -189,6 +189,7 @@ proof fn flasks_keep_the_plan(
 
 proof fn nothing_beats_the_plan(
   story: Story,
+  delay: Duration,
   totals: [Volume?],
   plans: [Plan],
   others: List<Change>,
@@ -196,17 +197,17 @@ proof fn nothing_beats_the_plan(
   require are_best(plans, story.samples, totals, story.purity)
   require every at, lowest in totals {
     every total: Volume {
-      if is_spoken(total) and flasks.is_first_due(story, :at_volume(total), at) {
+      if is_spoken(total) and flasks.made_at(story, :at_volume(total), delay) == at {
         lowest is not none
       }
     }
   }
 
-  claim if are_at_spoken_totals(others) and flasks.collect(story, others) returns theirs {
+  claim if are_at_spoken_totals(others) and flasks.collect(story, others, delay) returns theirs {
     all_recovered(theirs.flasks, story.purity) <= plans[0].recovered
   }
 
-  if are_at_spoken_totals(others) and flasks.collect(story, others) returns theirs {
+  if are_at_spoken_totals(others) and flasks.collect(story, others, delay) returns theirs {
     filled = theirs.flasks
     prove every at in 0..filled.size - 1 { is_stop(totals, filled[at].until) }
     flasks_trail_the_plan(story, totals, plans, filled, filled.size)
@@ -215,6 +216,7 @@ proof fn nothing_beats_the_plan(
 
 proof fn advice_recovers_the_plan(
   story: Story,
+  delay: Duration,
   totals: [Volume?],
   plans: [Plan],
   stops: [Size],
@@ -222,16 +224,15 @@ proof fn advice_recovers_the_plan(
 ) {
   require are_best(plans, story.samples, totals, story.purity) and follows(plans, stops)
   require changes.size == stops.size
-    and every index, stop in stops { flasks.is_first_due(story, changes[index], stop) }
-  claim if flasks.collect(story, changes) returns advised {
+    and every index, stop in stops { flasks.made_at(story, changes[index], delay) == stop }
+  claim if flasks.collect(story, changes, delay) returns advised {
     all_recovered(advised.flasks, story.purity) >= plans[0].recovered
   }
 
   prove every index in 0..stops.size { is_stop(totals, stops[index]) }
-  prove every index, stop in stops { flasks.moment(story, changes[index]) == stop }
-  prove flasks.come_in_order(story, changes, 0s)
+  prove flasks.come_in_order(story, changes, delay)
 
-  if flasks.collect(story, changes) returns advised {
+  if flasks.collect(story, changes, delay) returns advised {
     filled = advised.flasks
     prove every index, stop in stops { filled[index].until == stop }
 
