@@ -24,15 +24,17 @@ fn narrate(chosen: Options) -> List<Text> {
       and steps == still.default_steps_per_percent
   }
 
-  claim before account.answer(_, detail, event, changes, _, advise) {
+  claim before account.answer(_, detail, event, changes, delay, advise) {
     detail == chosen.detail
       and event == chosen.event
       and changes == chosen.changes()
+      and delay == (chosen.delay else 0s)
       and advise == chosen.advise
   }
 
   story = Story.new(setup.read(io.read(chosen.setup.path())), chosen.steadiness(), chosen.purity)
-  account.answer(story, chosen.detail, chosen.event, chosen.changes(), advise: chosen.advise)
+  delay = chosen.delay else 0s
+  account.answer(story, chosen.detail, chosen.event, chosen.changes(), delay, chosen.advise)
 }
 
 spec fn one_on_each_line(lines: [Text]) -> [u8] { lines.flat_map(line => "{line}\n".bytes) }

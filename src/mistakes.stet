@@ -25,15 +25,15 @@ pub fn in_command(error: cli.Error) -> Text {
 
 // One sentence covers every way to get an option's value wrong.
 table takes(option: Str) -> Str? {
-  "--help" or "--advise"           => "nothing after it"
-  "--detail"                       => "the word short, full or stages"
-  "--event" or "--change-at-event" => "an event's number"
-  "--band"                         => "from 0.1 to 10000 degrees Celsius, with at most 1 decimal place"
-  "--purity"                       => "from 50.1 to 99.9 percent, with at most 1 decimal place"
-  "--hold" or "--change-at-time"   => "a time of 1 or more whole seconds, such as 2m30s for 2 minutes 30 seconds"
-  "--change-at-degrees"            => "from minus 273 to 10000 degrees Celsius, with at most 1 decimal place"
-  "--change-at-milliliters"        => "from 0.001 to 1000000 milliliters, with at most 3 decimal places"
-  else                             => none
+  "--help" or "--advise"                      => "nothing after it"
+  "--detail"                                  => "the word short, full or stages"
+  "--event" or "--change-at-event"            => "an event's number"
+  "--band"                                    => "from 0.1 to 10000 degrees Celsius, with at most 1 decimal place"
+  "--purity"                                  => "from 50.1 to 99.9 percent, with at most 1 decimal place"
+  "--hold" or "--delay" or "--change-at-time" => "a time of 1 or more whole seconds, such as 2m30s for 2 minutes 30 seconds"
+  "--change-at-degrees"                       => "from minus 273 to 10000 degrees Celsius, with at most 1 decimal place"
+  "--change-at-milliliters"                   => "from 0.001 to 1000000 milliliters, with at most 3 decimal places"
+  else                                        => none
 }
 
 // Whether something that was typed can be repeated, as the name of an option or a field can.

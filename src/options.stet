@@ -17,6 +17,7 @@ pub data Options {
   change_at_degrees: List<Degrees>,
   change_at_time: List<Seconds>,
   change_at_milliliters: List<Milliliters>,
+  delay: Seconds?,
   advise: Bool,
 }
 
@@ -69,6 +70,7 @@ pub const help = """
   The option --change-at-degrees takes a thermometer reading in degrees Celsius.
   The option --change-at-time takes the time since the first drop, such as 12m30s for 12 minutes 30 seconds.
   The option --change-at-milliliters takes the total collected in all the flasks.
+  The option --delay takes the time that you need to swap a flask, such as 15s for 15 seconds. Each change, yours or advised, is then made that long after it's due.
   The option --advise takes no value, and adds the flask changes that recover the most at the chosen purity.
   The last three options decide what counts as an event, so they can change the events' numbers.
   The option --band sets how many degrees Celsius a plateau may span. The default is 1.
