@@ -669,3 +669,24 @@ test "a delay is in the help, and is refused just as a hold is" with scenarios {
     }
   })
 }
+
+// Her change is the one that's advised with no delay.
+test "the advice allows for her delay, and her own delayed flasks are compared" with scenarios {
+  set_time_limit(120s)
+  expect_told(
+    samples.benzene_toluene_file,
+    "--event 4 --delay 15s --change-at-milliliters 36.4 --advise",
+    [
+      "Event 4 comes at 17 minutes 56 seconds. The share of benzene in the drops falls below 95 percent, at 82.2 degrees Celsius.",
+      "Flask 1 is due at 22 minutes 30 seconds, when the total collected reaches 36.4 milliliters, and is changed at 22 minutes 45 seconds. It holds 36.8 milliliters, which is 94.7 percent benzene and 5.3 percent toluene.",
+      "Flask 2 stays until the heat is turned off. It holds 58.2 milliliters, which is 91.2 percent toluene and 8.8 percent benzene.",
+      "The pot is left with 5 milliliters, which is more than 99.9 percent toluene.",
+      "The advice for 95 percent purity has 2 flask changes.",
+      "Advised flask 1 is due at 22 minutes 15 seconds, when the total collected reaches 36 milliliters, and is changed at 22 minutes 30 seconds. It holds 36.4 milliliters, which is 95.1 percent benzene and 4.9 percent toluene. The change comes after event 4, at 94.6 degrees Celsius.",
+      "Advised flask 2 is due at 25 minutes 47 seconds, when the total collected reaches 42 milliliters, and is changed at 26 minutes 2 seconds. It holds 6 milliliters, which is 54 percent toluene and 46 percent benzene. The change comes after event 5, at 102.1 degrees Celsius.",
+      "Advised flask 3 stays until the heat is turned off. It holds 52.6 milliliters, which is 95 percent toluene and 5 percent benzene.",
+      "The advice recovers 86.5 percent of all the benzene, which is 34.6 milliliters. Your flasks recover none.",
+      "The advice recovers 83.2 percent of all the toluene, which is 49.9 milliliters. Your flasks recover none.",
+    ],
+  )
+}

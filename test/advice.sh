@@ -30,6 +30,8 @@ expect_quick_advice() {
 write_setup "$(liquid first 600000), $(liquid second 400000)"
 expect_quick_advice --purity 50.1
 grep -qx 'The advice recovers 99 percent of all the first, which is 594000 milliliters.' out
+expect_quick_advice --purity 50.1 --delay 10m
+grep -qx 'The advice recovers 99 percent of all the first, which is 594000 milliliters.' out
 
 # Drops within a picoliter of the purity make for thousands of changes, here among 302 liquids.
 liquids="$(liquid first 949.999997), $(liquid second 20.000004)"
@@ -37,3 +39,9 @@ for number in $(seq 300); do liquids="$liquids, $(liquid "trace $number" 0.1)"; 
 write_setup "$liquids"
 expect_quick_advice
 [ "$(grep -c '^Advised flask' out)" -gt 5000 ]
+
+# A delayed change lands on the first step of a second, so here each step has to take that long.
+sed 's/"watts": 500/"watts": 5/' setup.json > slow.json
+mv slow.json setup.json
+expect_quick_advice --delay 1s
+[ "$(grep -c '^Advised flask .* is due ' out)" -gt 5000 ]
