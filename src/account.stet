@@ -379,10 +379,14 @@ fn tell_advice(story: Story, detail: Detail, delay: Duration, hers: [Flask]?) ->
 
   var lines: List<Text> = ["The advice for {chosen_purity(story)} purity has {count}."]
   for index, flask in advised {
+    invariant announces_nothing(lines)
+
     lines.append(tell_flask(story, detail, :advised, index + 1, flask))
   }
 
   for liquid in 0..story.setup.liquids.size {
+    invariant announces_nothing(lines)
+
     compared = if hers is some(filled) { comparison(story, filled, liquid) } else { "" }
     lines.push("The advice recovers {promise(story, advised, liquid)}.{compared}")
   }

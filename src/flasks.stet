@@ -74,6 +74,15 @@ pub spec fn end_of_wait(story: Story, due: Int, delay: Duration) -> Int {
     else story.samples.size
 }
 
+// A change that's due later is never made sooner.
+proof fn waits_end_in_order(story: Story, sooner: Int, later: Int, delay: Duration) {
+  require 0 <= sooner <= later < story.samples.size
+  claim end_of_wait(story, sooner, delay) <= end_of_wait(story, later, delay)
+
+  end = end_of_wait(story, later, delay)
+  prove end == story.samples.size or has_waited(story, sooner, delay, end)
+}
+
 // The sample at which a change is made, or the number of samples if there's none.
 pub spec fn made_at(story: Story, change: Change, delay: Duration) -> Int {
   end_of_wait(story, moment(story, change), delay)
@@ -169,6 +178,16 @@ pub fn collect(story: Story, changes: [Change], delay: Duration = 0s) -> Collect
 
   claim if succeeds {
     every one in result.missed { is_rightly_missed(story, one, delay) }
+  }
+
+  // By the spoken times, no flask is changed sooner than the delay after it's due.
+  claim if succeeds {
+    every flask in result.flasks {
+      if flask.ended_by is not none {
+        units.to_second(story.samples[flask.until].time)
+          >= units.to_second(story.samples[flask.due].time) + delay
+      }
+    }
   }
 
   // With no delay, a change is made at the very sample where it's due, even if others are spoken as
@@ -293,6 +312,9 @@ fn schedule(story: Story, changes: [Change], delay: Duration) -> Schedule {
       swaps.size == index and every at, swap in swaps { swap.due == moment(story, changes[at]) }
     }
 
+    invariant every swap in swaps { is_on_time(story, swap, delay) }
+    invariant every one in missed { is_rightly_missed(story, one, delay) }
+
     first_due = moment_of(story, change)
     if first_due is some(due) and after_delay(story, due, delay) is some(made) {
       swaps.push(Swap { change, due, made })
@@ -304,6 +326,17 @@ fn schedule(story: Story, changes: [Change], delay: Duration) -> Schedule {
   spec unsorted = swaps
   swaps.sort_by(swap => (swap.due, rank(swap.change)))
   prove if come_in_order(story, changes, delay) { swaps == unsorted }
+  prove every swap in swaps { is_on_time(story, swap, delay) }
+  prove every at in 1..swaps.size { swaps[at - 1].made <= swaps[at].made } by {
+    waits_end_in_order(story, swaps[at - 1].due, swaps[at].due, delay)
+  }
+
+  prove every at, swap in swaps {
+    every earlier in 0..at {
+      (swaps[earlier].due, rank(swaps[earlier].change)) <= (swap.due, rank(swap.change))
+    }
+  }
+
   Schedule { swaps, missed }
 }
 
