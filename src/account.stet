@@ -379,6 +379,7 @@ fn tell_advice(story: Story, detail: Detail, delay: Duration, hers: [Flask]?) ->
 
   var lines: List<Text> = ["The advice for {chosen_purity(story)} purity has {count}."]
   for index, flask in advised {
+    // Without this, the proof takes a long search.
     invariant announces_nothing(lines)
 
     lines.append(tell_flask(story, detail, :advised, index + 1, flask))

@@ -74,15 +74,6 @@ pub spec fn end_of_wait(story: Story, due: Int, delay: Duration) -> Int {
     else story.samples.size
 }
 
-// A change that's due later is never made sooner.
-proof fn waits_end_in_order(story: Story, sooner: Int, later: Int, delay: Duration) {
-  require 0 <= sooner <= later < story.samples.size
-  claim end_of_wait(story, sooner, delay) <= end_of_wait(story, later, delay)
-
-  end = end_of_wait(story, later, delay)
-  prove end == story.samples.size or has_waited(story, sooner, delay, end)
-}
-
 // The sample at which a change is made, or the number of samples if there's none.
 pub spec fn made_at(story: Story, change: Change, delay: Duration) -> Int {
   end_of_wait(story, moment(story, change), delay)
@@ -312,9 +303,6 @@ fn schedule(story: Story, changes: [Change], delay: Duration) -> Schedule {
       swaps.size == index and every at, swap in swaps { swap.due == moment(story, changes[at]) }
     }
 
-    invariant every swap in swaps { is_on_time(story, swap, delay) }
-    invariant every one in missed { is_rightly_missed(story, one, delay) }
-
     first_due = moment_of(story, change)
     if first_due is some(due) and after_delay(story, due, delay) is some(made) {
       swaps.push(Swap { change, due, made })
@@ -327,9 +315,9 @@ fn schedule(story: Story, changes: [Change], delay: Duration) -> Schedule {
   swaps.sort_by(swap => (swap.due, rank(swap.change)))
   prove if come_in_order(story, changes, delay) { swaps == unsorted }
   prove every swap in swaps { is_on_time(story, swap, delay) }
-  prove every at in 1..swaps.size { swaps[at - 1].made <= swaps[at].made } by {
-    waits_end_in_order(story, swaps[at - 1].due, swaps[at].due, delay)
-  }
+
+  // The clock never goes back, so a change that's due later is never made sooner.
+  prove every at in 1..swaps.size { swaps[at - 1].made <= swaps[at].made }
 
   prove every at, swap in swaps {
     every earlier in 0..at {
@@ -370,7 +358,6 @@ fn moment_of(story: Story, change: Change) -> Size? {
 
       // Advice can have thousands of changes, so this doesn't go through every sample for each.
       at = samples.partition_point(sample => poured - sample.left.sum() < enough)
-      prove every sample in samples { sample.left.sum() <= poured }
       prove if at < samples.size { poured - samples[at].left.sum() >= enough }
       if at < samples.size { at } else { none }
     }

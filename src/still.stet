@@ -104,8 +104,6 @@ pub fn run(setup: Setup, steps_per_percent: Int = default_steps_per_percent) -> 
 
     seconds += drop_milliliters * separation.joules_per_milliliter / setup.watts
     for index, at in present {
-      invariant has_no_more(left, samples[samples.size - 1].left)
-
       stock[at] *= 1.0 - separation.portions[index]
       left[at] =
         (stock[at] * poured).round().to_int(0, left[at]) else panic("a portion is from 0 to 1")

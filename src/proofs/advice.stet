@@ -132,8 +132,6 @@ proof fn flask_gains(story: Story, flask: Flask) {
   prove every count in 0..=before.size {
     flask.contents[..count].sum() == before[..count].sum() - after[..count].sum()
   }
-
-  prove flask.held == before.sum() - after.sum()
 }
 
 // The first flasks, and the best plan from where they end, never beat the best plan from the start.
@@ -209,7 +207,6 @@ proof fn nothing_beats_the_plan(
 
   if are_at_spoken_totals(others) and flasks.collect(story, others, delay) returns theirs {
     filled = theirs.flasks
-    prove every at in 0..filled.size - 1 { is_stop(totals, filled[at].until) }
     flasks_trail_the_plan(story, totals, plans, filled, filled.size)
   }
 }
