@@ -390,9 +390,11 @@ test "a change on an event's own step comes after the last event there" {
 }
 
 fn heard_time(line: Str, verb: Str) -> Duration {
-  words = listener.between(line, " is {verb} at ", ".").cut(',').0 + ""
+  words = listener.between(line, " is {verb} at ", ".").cut_text(", ").0 + ""
   if words == "the start" { 0s } else { listener.time(words) }
 }
+
+expect heard_time("Flask 1 is due at 2,300 hours, and is changed at 2,301 hours.", "due") == 2300h
 
 test "by the times that I hear, no flask is changed before my delay is over, and no event moves" (
   experiment: Experiment,
