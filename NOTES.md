@@ -1,12 +1,7 @@
 # Notes
 
 ## Open questions about the spec
-- **Should the advice allow for her delay?** The ticket doesn't name the advice. It does allow for it,
-  since otherwise following it with her delay would spoil the flasks that it promises, against rules 9
-  and 10. So a delay can change the advised totals, and an advised flask is told as due and then changed.
-- **With a delay, which step does "The change comes after event 4, at 94.6 degrees Celsius" tell of?**
-  The one where the change is made, as without a delay. So that reading is when the swap has to be
-  over. Her cue to begin is the total or the time at which the flask is due.
+None.
 
 ## Rules that must always hold
 1. I'm told of a plateau only if the thermometer stayed within my band for as long as I asked.
@@ -82,13 +77,18 @@
 - Of the sets of changes that recover exactly as much, to the picoliter, the advice has the fewest
   changes, and then the lower total where they first differ. So where several spoken totals change
   the flask on one step, it gives the lowest. Her own changes, band and hold don't affect its totals.
-- The advised changes, and those that they're compared with, are all made with her delay.
+- The advised changes, and those that they're compared with, are all made with her delay. So a delay
+  can change the advised totals.
 - Finding the advice adds at most two seconds to any run.
 - The advice comes after all else, also with `--event`: the number of changes, the advised flasks at
   her level of detail without the pot, and a line for each liquid in the setup's order. A refused
   command gives no advice.
-- An advised change is placed after the last event at or before the step where it's made, with that
-  step's reading.
+- An advised change is placed after the last event at or before the step where it's due, with that
+  step's reading. With a delay she hears that it "is due" there, and without one that it "comes".
+- If the advice has a change, its first line ends by telling her to go by the totals.
+- If an advised flask's spoken due time is earlier than the spoken time at which the one before it is
+  changed, its line ends by telling her to have two empty flasks ready. Equal times don't count, and
+  her own flasks get no such sentence.
 - For a liquid that the advice doesn't recover, she hears its highest share of any drop, even the
   last, which no flask gets. That can be above the purity, since the advice adds up all the liquids,
   keeps to spoken totals and allows for her delay.
