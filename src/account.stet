@@ -344,11 +344,13 @@ fn ending(story: Story, flask: Flask) -> Text {
   }
 }
 
-// Places an advised change among the things that she can listen for.
+// Places an advised change among the things that she can listen for. She may take those as her cue,
+// so they're of the sample where she has to begin the swap.
 fn landmark(story: Story, flask: Flask) -> Text {
   if flask.ended_by is none { return "" }
-  number = story.events.count(event => event.at <= flask.until)
-  " The change comes after event {number}, at {degrees(story.samples[flask.until].thermometer)}."
+  verb = if flask.due == flask.until { "comes" } else { "is due" }
+  number = story.events.count(event => event.at <= flask.due)
+  " The change {verb} after event {number}, at {degrees(story.samples[flask.due].thermometer)}."
 }
 
 // `hers` is none if she asked for no change.
@@ -371,13 +373,13 @@ fn tell_advice(story: Story, detail: Detail, delay: Duration, hers: [Flask]?) ->
 
   changes = advice.best_changes(story, delay)
   advised = flasks.collect(story, changes, delay).flasks
-  count = if changes.is_empty() {
-    "no flask changes"
+  summary = if changes.is_empty() {
+    "no flask changes."
   } else {
-    changes.size.with_noun("flask change")
+    "{changes.size.with_noun("flask change")}. Go by the totals and not the thermometer, since a change that is slightly early or late can cost a flask its purity."
   }
 
-  var lines: List<Text> = ["The advice for {chosen_purity(story)} purity has {count}."]
+  var lines: List<Text> = ["The advice for {chosen_purity(story)} purity has {summary}"]
   for index, flask in advised {
     // Without this, the proof takes a long search.
     invariant announces_nothing(lines)

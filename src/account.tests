@@ -354,7 +354,7 @@ test "making the advised changes gives just the advised flasks, and what was pro
   hers = tell_flasks(story, :full, collection)
   count = story.setup.liquids.size
   expect hers[..hers.size - 1] == advised[1..advised.size - count].map(line => {
-    line.replace("Advised flask ", "Flask ").cut_text(" The change comes after ").0 + ""
+    line.replace("Advised flask ", "Flask ").cut_text(" The change ").0 + ""
   })
 
   for line in tell_advice(story, :full, delay, collection.flasks).last_items(count) {
@@ -386,7 +386,33 @@ test "a change on an event's own step comes after the last event there" {
   filled = flasks.collect(story, [:at_event(1), :at_event(4)]).flasks
   expect filled.map(flask => landmark(story, flask).cut(',').0 + "")
     == [" The change comes after event 2", " The change comes after event 4", ""]
-  expect landmark(story, Flask { ..filled[1], until: filled[1].until - 1 }).contains(" event 3,")
+  sooner = filled[1].until - 1
+  expect landmark(story, Flask { ..filled[1], due: sooner, until: sooner })
+    .contains(" comes after event 3,")
+  expect landmark(story, Flask { ..filled[1], due: sooner }).contains(" is due after event 3,")
+}
+
+test "an advised change is placed where its total is reached, and I'm told to go by that" (
+  experiment: Experiment,
+  purity: events.Purity,
+  wait: Wait,
+) {
+  story = Story.new(experiment.setup(), usual, purity, steps_per_percent: 2)
+  delay = each(0s, wait.delay(story))
+  lines = tell_advice(story, :short, delay, none)
+  changes = heard_changes(lines)
+  expect lines[0].contains(" Go by the totals ") != changes.is_empty()
+
+  prompt = flasks.collect(story, changes).flasks
+  for index in 0..changes.size {
+    reached = prompt[index].until
+    verb = if delay == 0s { "comes" } else { "is due" }
+    place = listener.between(lines[index + 1], " The change {verb} after event ", " Celsius")
+    expect_reading(listener.between(place, ", at ", " degree"), story.samples[reached])
+    number = listener.thousandths(place) / 1000
+    expect story.events[number - 1].at <= reached
+    expect story.events[number..].all(event => event.at > reached)
+  }
 }
 
 fn heard_time(line: Str, verb: Str) -> Duration {

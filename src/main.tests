@@ -363,7 +363,7 @@ test "the advice follows the whole account" with scenarios {
     "Event 8 comes at 54 minutes 56 seconds. The heat is turned off at 110.6 degrees Celsius, with 5 milliliters left in the pot.",
     "Flask 1 stays until the heat is turned off. It holds 95 milliliters, which is 57.9 percent toluene and 42.1 percent benzene.",
     "The pot is left with 5 milliliters, which is more than 99.9 percent toluene.",
-    "The advice for 95 percent purity has 2 flask changes.",
+    "The advice for 95 percent purity has 2 flask changes. Go by the totals and not the thermometer, since a change that is slightly early or late can cost a flask its purity.",
     "Advised flask 1 is changed at 22 minutes 30 seconds, when the total collected reaches 36.4 milliliters. It holds 36.4 milliliters, which is 95.1 percent benzene and 4.9 percent toluene. The change comes after event 4, at 94.6 degrees Celsius.",
     "Advised flask 2 is changed at 26 minutes, when the total collected reaches 42.4 milliliters. It holds 6 milliliters, which is 54 percent toluene and 46 percent benzene. The change comes after event 5, at 102.1 degrees Celsius.",
     "Advised flask 3 stays until the heat is turned off. It holds 52.6 milliliters, which is 95 percent toluene and 5 percent benzene.",
@@ -377,7 +377,7 @@ test "advised flasks are told at her level of detail, for her purity" with scena
   expect_told(samples.three_alkanes_file, "--purity 90 --event 1 --detail full --advise", [
     "Event 1 comes at the start. The first drop falls at 36.3 degrees Celsius. It is 99.5 percent pentane and 0.5 percent hexane.",
     "The pot is at 60.9 degrees Celsius, and holds 120 milliliters, which is 41.7 percent hexane, 33.3 percent octane and 25 percent pentane.",
-    "The advice for 90 percent purity has 2 flask changes.",
+    "The advice for 90 percent purity has 2 flask changes. Go by the totals and not the thermometer, since a change that is slightly early or late can cost a flask its purity.",
     "Advised flask 1 is changed at 11 minutes 56 seconds, when the total collected reaches 28.7 milliliters. It holds 28.7 milliliters, which is 90.1 percent pentane and 9.9 percent hexane. The change comes after event 4, at 55.8 degrees Celsius.",
     "Its drops came over between 36.3 and 55.7 degrees Celsius.",
     "It caught 86.2 percent of all the pentane, 5.7 percent of all the hexane and less than 0.1 percent of all the octane.",
@@ -414,7 +414,7 @@ const two_milliliters = """
 test "below a milliliter, the advice is to the microliter" with scenarios {
   expect_told(two_milliliters, "--event 1 --advise", [
     "Event 1 comes at the start. The first drop falls at 36.4 degrees Celsius. It is 99.9 percent pentane and 0.1 percent octane.",
-    "The advice for 95 percent purity has 1 flask change.",
+    "The advice for 95 percent purity has 1 flask change. Go by the totals and not the thermometer, since a change that is slightly early or late can cost a flask its purity.",
     "Advised flask 1 is changed at 2 minutes 25 seconds, when the total collected reaches 0.584 milliliters. It holds 584 microliters, which is 95.8 percent pentane and 4.2 percent octane. The change comes after event 4, at 100.1 degrees Celsius.",
     "Advised flask 2 stays until the heat is turned off. It holds 1.3 milliliters, which is 96.9 percent octane and 3.1 percent pentane.",
     "The advice recovers 93.3 percent of all the pentane, which is 560 microliters.",
@@ -465,7 +465,7 @@ test "her own flasks are compared with the advice" with scenarios {
       "Flask 2 is changed at 34 minutes 16 seconds, when event 6 comes. It holds 28.2 milliliters, which is 61 percent toluene and 39 percent benzene.",
       "Flask 3 stays until the heat is turned off. It holds 37.8 milliliters, which is 99.3 percent toluene and 0.7 percent benzene.",
       "The pot is left with 5 milliliters, which is more than 99.9 percent toluene.",
-      "The advice for 95 percent purity has 2 flask changes.",
+      "The advice for 95 percent purity has 2 flask changes. Go by the totals and not the thermometer, since a change that is slightly early or late can cost a flask its purity.",
       "Advised flask 1 is changed at 22 minutes 30 seconds, when the total collected reaches 36.4 milliliters. It holds 36.4 milliliters, which is 95.1 percent benzene and 4.9 percent toluene. The change comes after event 4, at 94.6 degrees Celsius.",
       "Advised flask 2 is changed at 26 minutes, when the total collected reaches 42.4 milliliters. It holds 6 milliliters, which is 54 percent toluene and 46 percent benzene. The change comes after event 5, at 102.1 degrees Celsius.",
       "Advised flask 3 stays until the heat is turned off. It holds 52.6 milliliters, which is 95 percent toluene and 5 percent benzene.",
@@ -487,7 +487,7 @@ test "a flask of hers that only rounds up to the purity is pointed out" with sce
       "Flask 3 is changed at 41 minutes 18 seconds, when the total collected reaches 70 milliliters. It holds 20 milliliters, which is 95.5 percent toluene and 4.5 percent benzene.",
       "Flask 4 stays until the heat is turned off. It holds 25 milliliters, which is 99.9 percent toluene and 0.1 percent benzene.",
       "The pot is left with 5 milliliters, which is more than 99.9 percent toluene.",
-      "The advice for 95 percent purity has 2 flask changes.",
+      "The advice for 95 percent purity has 2 flask changes. Go by the totals and not the thermometer, since a change that is slightly early or late can cost a flask its purity.",
       "Advised flask 1 is changed at 22 minutes 30 seconds, when the total collected reaches 36.4 milliliters. It holds 36.4 milliliters, which is 95.1 percent benzene and 4.9 percent toluene. The change comes after event 4, at 94.6 degrees Celsius.",
       "Advised flask 2 is changed at 26 minutes, when the total collected reaches 42.4 milliliters. It holds 6 milliliters, which is 54 percent toluene and 46 percent benzene. The change comes after event 5, at 102.1 degrees Celsius.",
       "Advised flask 3 stays until the heat is turned off. It holds 52.6 milliliters, which is 95 percent toluene and 5 percent benzene.",
@@ -518,7 +518,7 @@ test "what's recovered is told in the setup's order" with scenarios {
       "Flask 2 is changed at 1 hour 26 minutes 27 seconds, when the thermometer reaches 125 degrees Celsius. It holds 59.5 milliliters, which is 43.4 percent toluene, 40.8 percent benzene and 15.8 percent xylene.",
       "Flask 3 stays until the heat is turned off. It holds 51.2 milliliters, which is 84.1 percent xylene and 15.9 percent toluene.",
       "The pot is left with 7.3 milliliters, which is more than 99.9 percent xylene.",
-      "The advice for 90 percent purity has 2 flask changes.",
+      "The advice for 90 percent purity has 2 flask changes. Go by the totals and not the thermometer, since a change that is slightly early or late can cost a flask its purity.",
       "Advised flask 1 is changed at 39 minutes 42 seconds, when the total collected reaches 38.9 milliliters. It holds 38.9 milliliters, which is 90 percent benzene, 8.8 percent toluene and 1.2 percent xylene. The change comes after event 4, at 89 degrees Celsius.",
       "Advised flask 2 is changed at 1 hour 33 minutes 46 seconds, when the total collected reaches 95.7 milliliters. It holds 56.8 milliliters, which is 49.9 percent toluene, 26.4 percent benzene and 23.8 percent xylene. The change comes after event 8, at 129 degrees Celsius.",
       "Advised flask 3 stays until the heat is turned off. It holds 43 milliliters, which is 90.1 percent xylene and 9.9 percent toluene.",
@@ -681,9 +681,9 @@ test "the advice allows for her delay, and her own delayed flasks are compared" 
       "Flask 1 is due at 22 minutes 30 seconds, when the total collected reaches 36.4 milliliters, and is changed at 22 minutes 45 seconds. It holds 36.8 milliliters, which is 94.7 percent benzene and 5.3 percent toluene.",
       "Flask 2 stays until the heat is turned off. It holds 58.2 milliliters, which is 91.2 percent toluene and 8.8 percent benzene.",
       "The pot is left with 5 milliliters, which is more than 99.9 percent toluene.",
-      "The advice for 95 percent purity has 2 flask changes.",
-      "Advised flask 1 is due at 22 minutes 15 seconds, when the total collected reaches 36 milliliters, and is changed at 22 minutes 30 seconds. It holds 36.4 milliliters, which is 95.1 percent benzene and 4.9 percent toluene. The change comes after event 4, at 94.6 degrees Celsius.",
-      "Advised flask 2 is due at 25 minutes 47 seconds, when the total collected reaches 42 milliliters, and is changed at 26 minutes 2 seconds. It holds 6 milliliters, which is 54 percent toluene and 46 percent benzene. The change comes after event 5, at 102.1 degrees Celsius.",
+      "The advice for 95 percent purity has 2 flask changes. Go by the totals and not the thermometer, since a change that is slightly early or late can cost a flask its purity.",
+      "Advised flask 1 is due at 22 minutes 15 seconds, when the total collected reaches 36 milliliters, and is changed at 22 minutes 30 seconds. It holds 36.4 milliliters, which is 95.1 percent benzene and 4.9 percent toluene. The change is due after event 4, at 93.9 degrees Celsius.",
+      "Advised flask 2 is due at 25 minutes 47 seconds, when the total collected reaches 42 milliliters, and is changed at 26 minutes 2 seconds. It holds 6 milliliters, which is 54 percent toluene and 46 percent benzene. The change is due after event 5, at 101.7 degrees Celsius.",
       "Advised flask 3 stays until the heat is turned off. It holds 52.6 milliliters, which is 95 percent toluene and 5 percent benzene.",
       "The advice recovers 86.5 percent of all the benzene, which is 34.6 milliliters. Your flasks recover none.",
       "The advice recovers 83.2 percent of all the toluene, which is 49.9 milliliters. Your flasks recover none.",
