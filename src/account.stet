@@ -317,7 +317,7 @@ fn tell_flask(story: Story, detail: Detail, whose: Whose, number: Int, flask: Fl
   told = "{number} {ending(story, flask)}. It holds {contents(story, flask.contents)}."
   var lines: List<Text> = match whose {
     :hers => ["Flask {told}"]
-    :advised => ["Advised flask {told}{landmark(story, flask)}"]
+    :advised => ["Advised flask {told}{landmark(story, flask)}{overlap(story, number, flask)}"]
   }
 
   if detail is :short or flask.held == 0 { return lines }
@@ -351,6 +351,14 @@ fn landmark(story: Story, flask: Flask) -> Text {
   verb = if flask.due == flask.until { "comes" } else { "is due" }
   number = story.events.count(event => event.at <= flask.due)
   " The change {verb} after event {number}, at {degrees(story.samples[flask.due].thermometer)}."
+}
+
+// Warns of a swap that has to begin before the last one is over. That one ends where this flask
+// takes over, so neither the first flask nor the one that stays is ever due sooner.
+fn overlap(story: Story, number: Int, flask: Flask) -> Text {
+  due = units.to_second(story.samples[flask.due].time)
+  if due >= units.to_second(story.samples[flask.from].time) { return "" }
+  " That is before advised flask {number - 1} is changed, so have two empty flasks ready."
 }
 
 // `hers` is none if she asked for no change.

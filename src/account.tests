@@ -464,3 +464,40 @@ test "a total that's reached too late for the delay isn't said to fall short" {
     "The run ends too soon after the thermometer reaches 110.6 degrees Celsius, so that flask change is not made.",
   ]
 }
+
+test "I'm told to have two flasks ready just where I hear that two advised swaps overlap" (
+  experiment: Experiment,
+  purity: events.Purity,
+  detail: Detail,
+  wait: Wait,
+) {
+  story = Story.new(experiment.setup(), usual, purity, steps_per_percent: 2)
+  lines = tell_advice(story, detail, wait.delay(story), none)
+  var last_changed = 0s, overlaps = 0
+  for index, line in lines.filter(line => line.contains(", and is changed ")) {
+    if heard_time(line, "due") < last_changed {
+      overlaps += 1
+      expect line.ends_with(
+        " Celsius. That is before advised flask {index} is changed, so have two empty flasks ready."
+      )
+    }
+
+    last_changed = heard_time(line, "changed")
+  }
+
+  expect lines.count(line => line.contains("two empty flasks")) == overlaps
+}
+
+test "swaps don't overlap if their times are spoken alike, and hers are never said to" {
+  // Here there are several samples to a second.
+  story = story_of(Setup { ..samples.benzene_toluene(), watts: 5000.0 })
+  flask = flasks.collect(story, [:at_time(9s)], 1s).flasks[0]
+  second = story.samples.find_where(sample => sample.time >= 1500ms) else panic("it runs on")
+  expect story.samples[second].time < story.samples[second + 1].time < 2500ms
+  for due in 1..=second + 1 {
+    next = Flask { ..flask, from: second + 1, due }
+    expect tell_flask(story, :short, :advised, 2, next)[0].ends_with(" flasks ready.")
+      == (due < second)
+    expect not tell_flask(story, :short, :hers, 2, next)[0].contains(" flasks ready")
+  }
+}

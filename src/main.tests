@@ -690,3 +690,19 @@ test "the advice allows for her delay, and her own delayed flasks are compared" 
     ],
   )
 }
+
+test "the advice warns of a swap that's due before the last one is over" with scenarios {
+  set_time_limit(120s)
+  expect_told(samples.three_alkanes_file, "--event 1 --delay 30s --advise", [
+    "Event 1 comes at the start. The first drop falls at 36.3 degrees Celsius. It is 99.5 percent pentane and 0.5 percent hexane.",
+    "The advice for 95 percent purity has 4 flask changes. Go by the totals and not the thermometer, since a change that is slightly early or late can cost a flask its purity.",
+    "Advised flask 1 is due at 9 minutes 47 seconds, when the total collected reaches 23.5 milliliters, and is changed at 10 minutes 17 seconds. It holds 24.7 milliliters, which is 95 percent pentane and 5 percent hexane. The change is due after event 4, at 47 degrees Celsius.",
+    "Advised flask 2 is due at 13 minutes 41 seconds, when the total collected reaches 33 milliliters, and is changed at 14 minutes 11 seconds. It holds 9.5 milliliters, which is 52.5 percent hexane and 47.5 percent pentane. The change is due after event 5, at 60.8 degrees Celsius.",
+    "Advised flask 3 is due at 31 minutes 33 seconds, when the total collected reaches 76.9 milliliters, and is changed at 32 minutes 3 seconds. It holds 43.8 milliliters, which is 95 percent hexane, 4.6 percent pentane and 0.4 percent octane. The change is due after event 8, at 72.6 degrees Celsius.",
+    "Advised flask 4 is due at 31 minutes 49 seconds, when the total collected reaches 77.5 milliliters, and is changed at 32 minutes 19 seconds. It holds 636 microliters, which is 65.4 percent hexane and 34.6 percent octane. The change is due after event 9, at 85.9 degrees Celsius. That is before advised flask 3 is changed, so have two empty flasks ready.",
+    "Advised flask 5 stays until the heat is turned off. It holds 35.3 milliliters, which is 95.1 percent octane and 4.9 percent hexane.",
+    "The advice recovers 78.2 percent of all the pentane, which is 23.5 milliliters.",
+    "The advice recovers 83.3 percent of all the hexane, which is 41.6 milliliters.",
+    "The advice recovers 84 percent of all the octane, which is 33.6 milliliters.",
+  ])
+}
