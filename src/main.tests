@@ -706,3 +706,47 @@ test "the advice warns of a swap that's due before the last one is over" with sc
     "The advice recovers 84 percent of all the octane, which is 33.6 milliliters.",
   ])
 }
+
+// In these two, the very first step takes so much of the light liquid that the drops get heavier.
+const wet_glycol = """
+  \{"stages": 6, "watts": 50, "returned_percent": 92, "antoine_units": "mmhg_celsius", "liquids": [
+    \{"name": "water", "milliliters": 0.2, "grams_per_milliliter": 0.998, "grams_per_mole": 18.015,
+      "antoine": \{"a": 8.07131, "b": 1730.63, "c": 233.426}},
+    \{"name": "glycol", "milliliters": 99.8, "grams_per_milliliter": 1.113, "grams_per_mole": 62.07,
+      "antoine": \{"a": 8.0908, "b": 2088.9, "c": 203.5}}]}
+  """
+
+const little_pentane = """
+  \{"stages": 8, "watts": 50, "returned_percent": 70, "antoine_units": "mmhg_celsius", "liquids": [
+    \{"name": "pentane", "milliliters": 1, "grams_per_milliliter": 0.626, "grams_per_mole": 72.15,
+      "antoine": \{"a": 6.87632, "b": 1075.78, "c": 233.205}},
+    \{"name": "decane", "milliliters": 99, "grams_per_milliliter": 0.73, "grams_per_mole": 142.28,
+      "antoine": \{"a": 6.94365, "b": 1495.17, "c": 193.86}}]}
+  """
+
+test "the first drop is that of the mixture as it was poured" with scenarios {
+  set_time_limit(120s)
+  expect_told(wet_glycol, "--event 1 --advise", [
+    "Event 1 comes at the start. The first drop falls at 100 degrees Celsius. It is more than 99.9 percent water.",
+    "The advice for 95 percent purity has no flask changes.",
+    "Advised flask 1 stays until the heat is turned off. It holds 95 milliliters, which is 99.8 percent glycol and 0.2 percent water.",
+    "The advice recovers no water. Its share of the drops peaks at more than 99.9 percent.",
+    "The advice recovers 95 percent of all the glycol, which is 94.8 milliliters.",
+  ])
+  expect_told(little_pentane, "--event 1 --detail full", [
+    "Event 1 comes at the start. The first drop falls at 61.3 degrees Celsius. It is 98.5 percent pentane and 1.5 percent decane.",
+    "The pot is at 160.8 degrees Celsius, and holds 100 milliliters, which is 99 percent decane and 1 percent pentane.",
+  ])
+}
+
+test "what follows goes on from the first drop" with scenarios {
+  set_time_limit(120s)
+  files: [(Str, [u8])] = [("setup", wet_glycol)]
+  scenarios.run(main, autostart: false, files: files, () => {
+    told = event_lines(run_command("setup").stdout)
+    expect told[1].starts_with(
+      "Event 2 comes at the start. A rise begins. The thermometer climbs from 100 to "
+    )
+    expect told[2].contains(" The share of water in the drops falls below 95 percent, ")
+  })
+}
