@@ -1,7 +1,7 @@
 // Checks the simulation against the textbook's method, worked from the handbook's own constants. It
 // uses none of the program's arithmetic: no logarithms of shares, no Newton steps, and moles in
 // place of volumes.
-import ./samples
+import ./samples { Experiment }
 import ./setup { Setup }
 import ./still
 
@@ -113,6 +113,35 @@ test "with three liquids, every stage boils at the room's pressure and balances 
         expect (liquid[index] * bars / 1.01325).is_near(rising[index], 5e-5)
         rising[index] = 0.75 * liquid[index] + 0.25 * drop[index]
       }
+    }
+  }
+}
+
+// These equations have one solution, so this pins all that's told of the start. The steps here are
+// long, so a start that had been worked out from any later pot would be far off.
+test "the first drop, its stages and its pot balance with just what was poured in" (
+  experiment: Experiment,
+) {
+  setup = experiment.setup()
+  first = still.run(setup, 2)[0]
+  var liquids = still.levels(setup, first).map(level => (level.celsius, copy level.shares))
+  liquids.push(
+    (F64(first.pot_temperature) / 1000.0, setup.liquids.map(liquid => F64(liquid.volume)))
+  )
+  expect (F64(first.thermometer) / 1000.0).is_near(liquids[0].0, 0.001)
+
+  molarities = setup.liquids.map(liquid => liquid.moles_per_milliliter)
+  returned = setup.returned_percent / 100.0
+  drop = mole_fractions(first.drop_shares(), molarities)
+  var rising = copy drop
+  for (celsius, volumes) in liquids {
+    liquid = mole_fractions(volumes, molarities)
+    for index, poured in setup.liquids {
+      vapor = liquid[index] * (poured.curve.a - poured.curve.b / (celsius + poured.curve.c)).exp()
+
+      // A trace has to balance as well as the bulk does, down to where a float gives out.
+      expect vapor.is_near(rising[index], 2e-4 * rising[index] + 1e-280)
+      rising[index] = returned * liquid[index] + (1.0 - returned) * drop[index]
     }
   }
 }
