@@ -11,7 +11,8 @@ None.
 3. An event has the same number and place at every level of detail, whatever flasks I change.
 4. No liquid is lost or invented: my flasks and the pot hold just what was poured in.
 5. The temperatures, purities and times are the ones that the textbook's equations give, in steps of
-   a ten-thousandth of what was poured in.
+   a ten-thousandth of what was poured in. The first drop that I hear of is the textbook's for what was
+   poured in, with its reading, shares, pot and stages.
 6. Everything I hear is a complete sentence with its units in words, and nothing is laid out in
    columns.
 7. A flask change is due at the first step that reaches what I asked for. It's made there, or with a
@@ -34,7 +35,10 @@ None.
   overlaps it, and the earlier wins a tie. So of two pauses that are less than two bands apart, the
   shorter may go untold.
 - Stretches are compared on the thermometer's smooth curve, which joins the steps' unrounded
-  temperatures and times by straight lines. A plateau is told from its first step to its last.
+  temperatures and times by straight lines. Later readings are those at the end of their steps, so the
+  curve has the first drop's a step before the start. A plateau is told from its first step to its last.
+- Rises, plateaus, changes of purity, a flask's range of readings and a liquid's peak share all count
+  from the first drop. What the first step collects, and how long it takes, are those of the whole step.
 - Where the climb only gathers speed, or only slows, no plateau lies part way along it. If it only
   gathers speed from the first drop, an opening plateau begins at the start. If it only slows until
   the heat is turned off, a closing plateau lasts until then.

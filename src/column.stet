@@ -80,8 +80,9 @@ pub fn Column.levels(self, log_drop: [F64]) -> List<Level> {
 // Splits the stock, given as the logarithms of its shares by volume, into a drop that is
 // `drop_share` of it and the pot that's left. The column joins the drop to the pot as it is
 // afterward, so no step can take more of a liquid than there is. `guess` is an earlier `log_drop`.
+// With a share of 0, the drop is the one that comes from the stock as it stands.
 pub fn Column.separate(self, log_stock: [F64], drop_share: F64, guess: [F64]) -> Separation {
-  require 0.0 < drop_share < 1.0
+  require 0.0 <= drop_share < 1.0
 
   // As a liquid runs out, the next one climbs the whole column in a single step, and the solver may
   // have to follow it there stage by stage.

@@ -250,3 +250,18 @@ test "two liquids have no plateau but an opening and a closing one" (
     expect plateau.first == 0 or plateau.last == taken.size - 1
   }
 }
+
+type Plenty = Int where 150 <= it <= 2000
+
+// With this much benzene and no column, the climb begins at its slowest.
+test "a climb that gathers speed from the first drop has a plateau from the start" (
+  benzene: Plenty,
+  band: BandTenths,
+) {
+  var setup = Setup { ..samples.benzene_toluene(), stages: 0 }
+  setup.liquids[0].volume = benzene * units.milliliter
+  taken = still.run(setup, 4)
+  opening = plateaus_in(taken, Steadiness { band: band * 100, hold: 1s })[0]
+  expect opening.first == 0
+  expect taken[opening.last + 1].thermometer - taken[0].thermometer >= band * 100
+}

@@ -747,6 +747,10 @@ test "what follows goes on from the first drop" with scenarios {
     expect told[1].starts_with(
       "Event 2 comes at the start. A rise begins. The thermometer climbs from 100 to "
     )
-    expect told[2].contains(" The share of water in the drops falls below 95 percent, ")
+    expect told[2..5] == [
+      "Event 3 comes at 7 seconds. The share of water in the drops falls below 95 percent, at 133.6 degrees Celsius.",
+      "Event 4 comes at 41 seconds. The main liquid in the drops becomes glycol, at 159 degrees Celsius.",
+      "Event 5 comes at 4 minutes 57 seconds. The share of glycol in the drops reaches 95 percent, at 192.9 degrees Celsius.",
+    ]
   })
 }

@@ -1,7 +1,7 @@
 // Finds where the thermometer holds steady.
 import ./units { Temperature, degree }
 
-// The clock and the thermometer as they're read, and the point that those were rounded from.
+// The clock and the thermometer as they're read, and their unrounded point on the curve.
 pub data Reading { time: Duration, temperature: Temperature, exact: Point }
 
 // A point on the thermometer's smooth curve, which is taken to run straight from one to the next.

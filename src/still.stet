@@ -6,10 +6,12 @@ import ./units { Temperature, Time, Volume }
 import ./vapor
 
 // The still as a drop is about to fall. Each list has an item for each of the setup's liquids.
+// The first sample's temperatures and drop are those of the mixture as it was poured. Each later
+// one's are those of its whole step, and so of the pot as that step leaves it.
 pub data Sample {
   time: Time,
   thermometer: Temperature,  // at the top of the column
-  exact: Point,              // the time and the thermometer before they're rounded
+  exact: Point,              // its unrounded place on the thermometer's smooth curve
   pot_temperature: Temperature,
   left: List<Volume>,   // in the pot, which still holds the drop
   log_drop: List<F64>,  // the logarithms of the drop's shares, by volume
@@ -76,7 +78,8 @@ pub fn run(setup: Setup, steps_per_percent: Int = default_steps_per_percent) -> 
   var stock = setup.liquids.map(liquid => F64(liquid.volume) / poured)
   drop_size = 1.0 / F64(100 * steps_per_percent)
   drop_milliliters = drop_size * poured / F64(units.milliliter)
-  var guess = vapor.log_shares(stock.map(amount => amount.ln()))
+  log_poured = vapor.log_shares(stock.map(amount => amount.ln()))
+  var guess = copy log_poured
   var left = setup.liquids.map(liquid => liquid.volume)
   var samples = List<Sample>(), seconds = 0.0
   for _ in 0..=(100 - setup.leave_percent) * steps_per_percent {
@@ -110,7 +113,25 @@ pub fn run(setup: Setup, steps_per_percent: Int = default_steps_per_percent) -> 
     }
   }
 
+  samples[0] = as_poured(samples[0], setup, log_poured, drop_milliliters)
   samples
+}
+
+// One step can take much of a scarce, light liquid, and so be far hotter than its own first drop.
+// This gives the first step the temperatures and the drop of a pot that nothing has left yet.
+fn as_poured(step: Sample, setup: Setup, log_poured: [F64], drop_milliliters: F64) -> Sample {
+  first = Column.new(setup, setup.liquids).separate(log_poured, 0.0, step.log_drop)
+
+  // Every later reading is a step ahead of its clock. So the curve has this one a step before the
+  // start, or it would have a kink that keeps an opening plateau from beginning there.
+  seconds = -drop_milliliters * first.joules_per_milliliter / setup.watts
+  Sample {
+    ..step,
+    thermometer: temperature(first.top_celsius),
+    exact: Point { seconds, celsius: first.top_celsius },
+    pot_temperature: temperature(first.pot_celsius),
+    log_drop: first.log_drop,
+  }
 }
 
 // The column's stages at a sample, from the top down.

@@ -98,11 +98,11 @@ test "with three liquids, every stage boils at the room's pressure and balances 
   setup = samples.three_alkanes()
   taken = still.run(setup, 2)
   for at in 0..190 {
-    // From the top down, these are the stages and then the pot that the drop leaves behind.
+    // From the top down, these are the stages and then the pot. That's the one that the step leaves
+    // behind, except at the start.
+    pot = taken[if at == 0 { 0 } else { at + 1 }].left
     var liquids = still.levels(setup, taken[at]).map(level => (level.celsius, copy level.shares))
-    liquids.push(
-      (F64(taken[at].pot_temperature) / 1000.0, taken[at + 1].left.map(left => F64(left)))
-    )
+    liquids.push((F64(taken[at].pot_temperature) / 1000.0, pot.map(left => F64(left))))
 
     drop = mole_fractions(taken[at].drop_shares(), molarities)
     var rising = copy drop
