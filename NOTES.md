@@ -1,7 +1,9 @@
 # Notes
 
 ## Open questions about the spec
-None.
+- **Should she hear of three empty flasks where three advised swaps overlap?** With a long delay, an
+  advised flask can be due before either of the two before it is changed. Each such line says "have two
+  empty flasks ready", as the ticket words it, and names only the flask just before.
 
 ## Rules that must always hold
 1. I'm told of a plateau only if the thermometer stayed within my band for as long as I asked.
