@@ -754,3 +754,28 @@ test "what follows goes on from the first drop" with scenarios {
     ]
   })
 }
+
+test "a name's sign is accepted, and told in words" with scenarios {
+  set_time_limit(120s)
+  setup = samples.benzene_toluene_file
+    .replace("benzene", "(-)-menthol")
+    .replace("toluene", "(R)-(+)-limonene")
+  expect_told(setup, "--event 1", [
+    "Event 1 comes at the start. The first drop falls at 80.2 degrees Celsius. It is 99.8 percent (minus)-menthol and 0.2 percent (R)-(plus)-limonene.",
+  ])
+}
+
+test "a name with no wrong symbol is refused for the rule that it breaks" with scenarios {
+  (name, rule) = each(
+    (
+      "a----b",
+      "must have at most three marks in a row, counting hyphens, commas, apostrophes and brackets",
+    ),
+    ("benzene - dry", "must have a letter or a digit in every word"),
+    ("123", "must have at least one letter"),
+  )
+  files: [(Str, [u8])] = [("setup", simple.replace("benzene", name))]
+  scenarios.run(main, autostart: false, files: files, () => {
+    expect run_command("setup") == refused(2, "On line 8 of the setup, the field name {rule}.")
+  })
+}
