@@ -167,6 +167,72 @@ test "whatever character is in a name, it's accepted or the reason that's given 
   }
 }
 
+// A name's shape, as it's told, has "a" for letters, "1" for a digit, "n" for another kind of
+// number, "-" for a mark, "$" for any other symbol and "_" for what can't be seen.
+table Piece   | written: Str | told: Str         | shape: Str {
+  letter      | "x"          | "x"               | "a"
+  greek       | "α"          | "α"               | "a"
+  digit       | "2"          | "2"               | "1"
+  half        | "½"          | "½"               | "n"
+  space       | " "          | " "               | " "
+  point       | "."          | "."               | "."
+  decimal     | "2.2"        | "2.2"             | "1.1"
+  hyphen      | "-"          | "-"               | "-"
+  three_marks | "',("        | "',("             | "---"
+  bracket     | "]"          | "]"               | "-"
+  plus        | "(+)"        | "(plus)"          | "-a-"
+  minus       | "(-)"        | "(minus)"         | "-a-"
+  true_minus  | "(\u{2212})" | "(minus)"         | "-a-"
+  both        | "(±)"        | "(plus or minus)" | "-a a a-"
+  bare_plus   | "+"          | "+"               | "$"
+  bare_minus  | "\u{2212}"   | "\u{2212}"        | "$"
+  curly       | "}"          | "}"               | "$"
+  soft_hyphen | "\u{ad}"     | "\u{ad}"          | "_"
+}
+
+type Pieces = List<Piece> where it.size <= 6
+
+// For each rule in the README that a name of this shape breaks, the words that say so.
+fn broken_rules(shape: Str) -> List<Text> {
+  var broken = List<Text>()
+  if shape.is_blank() { broken.push("isn't blank") }
+  if shape.has('$') { broken.push("no symbols but") }
+  if shape.has('_') { broken.push("invisible") }
+  if shape.count(".") > shape.replace("1", "11").count("1.1") { broken.push("point only between") }
+  if shape.contains("----") { broken.push("three marks in a row") }
+  if not shape.has('a') { broken.push("at least one letter") }
+  if shape.words().any(word => not word.has('a') and not word.has('1')) {
+    broken.push("in every word")
+  }
+
+  broken
+}
+
+fn expect_judged_by_the_rules(pieces: [Piece]) {
+  name = json.encode(pieces.map(piece => piece.written).join(""))
+  broken = broken_rules(pieces.map(piece => piece.shape).join(""))
+  if broken.is_empty() {
+    expect read_changed(`"toluene"`, name).liquids[1].name
+      == pieces.map(piece => piece.told).join("").words().list().join(" ")
+  } else {
+    said = refusal(`"toluene"`, name)
+    listener.expect_sentences(said)
+    expect broken.any(rule => said.contains(rule))
+  }
+}
+
+test "a name is refused only for a rule that it breaks, and I'm told which" (pieces: Pieces) {
+  expect_judged_by_the_rules(pieces)
+}
+
+test "every name of three pieces is judged by the rules" {
+  for first in Piece.all {
+    for second in Piece.all {
+      for third in Piece.all { expect_judged_by_the_rules([first, second, third]) }
+    }
+  }
+}
+
 test "liquids that can't be distilled together are refused" {
   expect refusal(`"toluene"`, `"Benzene "`) == "Two liquids are named Benzene."
   expect refusal(`"milliliters": 60`, `"milliliters": 1000000`)
