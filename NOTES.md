@@ -29,6 +29,7 @@
 12. By the times that I hear, no flask is changed sooner than my delay after it's due.
 13. My delay changes no event, and no event's number.
 14. Without a delay, I hear nothing of one: each change is made as it's due, and is told as changed.
+15. A name is refused only for a rule that it breaks, and I'm told which.
 
 ## Other rules
 - A plateau's band is its highest temperature less its lowest, at the top of the column. Meeting the
@@ -74,12 +75,11 @@
 - Options are no finer than what's spoken: tenths of a degree or of a percent, whole seconds, and
   microliters. Purity is above 50 percent and below 100.
 - Antoine's equation is used at every temperature of the run, even outside the range it was fitted to.
-- A liquid's name is words of letters and numbers. It may have hyphens, commas, apostrophes and
-  brackets, at most three in a row, and a point between digits. Any other symbol is refused, and extra
-  spaces are dropped. A tab or a no-break space counts as a space.
+- In a name, a tab or a no-break space counts as a space, and an en dash as a hyphen. A name that breaks
+  several rules is refused for the first of them in README.md's list.
 - Refusals are sentences too. They name options and fields as those are typed, but don't repeat a
   file's name, or an unknown name that has other symbols in it.
-- A setup is refused if it has an unknown field, or two names that differ only in their capitals.
+- A setup is refused if it has an unknown field.
 - Of the sets of changes that recover exactly as much, to the picoliter, the advice has the fewest
   changes, and then the lower total where they first differ. So where several spoken totals change
   the flask on one step, it gives the lowest. Her own changes, band and hold don't affect its totals.

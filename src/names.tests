@@ -37,7 +37,7 @@ test "symbols, layout and what could pass for part of the account aren't" {
 }
 
 test "no name brings a symbol or a run of spaces into the account" (first: u8, second: u8) {
-  name = tidy("a{Char(first)}{Char(second)}{each("", "1", " b")}")
+  name = as_told("a{Char(first)}{Char(second)}{each("", "1", " b")}")
   if is_speakable(name) {
     expect not name.contains("  ") and not name.contains(". ") and not name.ends_with(".")
     expect name.bytes.all(byte => byte >= ' ' and not `!"#$%&*+/:;<=>?@\^_{|}~`.has(byte))

@@ -72,8 +72,16 @@ type Milliliters = F64 where 0.001 <= it <= 1_000_000.0, "must be from 0.001 to 
 
 type WrittenName = Text
   where is_one_line(it), "must be one line of text that isn't blank",
-    names.is_speakable(names.tidy(it)),
-    "must be in words, with no symbols but the hyphens, commas, apostrophes and brackets of a chemical name"
+    keeps(it, :no_symbols),
+    "must be in words, with no symbols but the hyphens, commas, apostrophes and brackets of a chemical name. Brackets must be round or square, and a plus or minus sign must stand alone in round ones",
+    keeps(it, :nothing_invisible), "must have no invisible characters, which pasted text can bring",
+    keeps(it, :points_in_numbers), "can have a point only between two digits",
+    keeps(it, :few_marks_in_a_row),
+    "must have at most three marks in a row, counting hyphens, commas, apostrophes and brackets",
+    keeps(it, :has_letter), "must have at least one letter",
+    keeps(it, :no_silent_word), "must have a letter or a digit in every word"
+
+fn keeps(written: Str, rule: names.Rule) -> Bool { names.keeps(names.as_told(written), rule) }
 
 const line_breaks = "\n\r\u{b}\u{c}\u{85}\u{2028}\u{2029}"
 
@@ -140,7 +148,7 @@ fn last_name(path: Str) -> Str { path.cut_last('.').1 else path }
 
 fn LiquidEntry.liquid(self, system: AntoineUnits, kilopascals: F64) -> Liquid {
   Liquid {
-    name: names.tidy(@name),
+    name: names.as_told(@name),
     volume: (@milliliters * F64(units.milliliter)).round().to_int(0, units.max_volume)
       else panic("Milliliters is within the range of Volume"),
     moles_per_milliliter: @grams_per_milliliter / @grams_per_mole,
@@ -213,7 +221,7 @@ fn check_antoine_units(file: SetupFile) {
 
     if is_mistaken {
       fail Refused {
-        reason: "The constants for {names.tidy(entry.name)} seem to be for {scale}, which doesn't match the field antoine_units.",
+        reason: "The constants for {names.as_told(entry.name)} seem to be for {scale}, which doesn't match the field antoine_units.",
       }
     }
   }

@@ -143,7 +143,7 @@ test "a refusal names an unknown field just as it was typed, or not at all" (bef
 
 test "a name with symbols is refused, and extra spaces are dropped" {
   expect refusal(`"toluene"`, `"C6H6   |  (99%)"`)
-    == "On line 13 of the setup, the field name must be in words, with no symbols but the hyphens, commas, apostrophes and brackets of a chemical name."
+    == "On line 13 of the setup, the field name must be in words, with no symbols but the hyphens, commas, apostrophes and brackets of a chemical name. Brackets must be round or square, and a plus or minus sign must stand alone in round ones."
   expect read_changed(`"toluene"`, `" methyl    benzene "`).liquids[1].name == "methyl benzene"
 
   twins = samples.benzene_toluene_file.replace("benzene", "a b").replace("toluene", "a  b")
@@ -153,6 +153,21 @@ test "a name with symbols is refused, and extra spaces are dropped" {
 test "a name that was pasted with a no-break space or hyphen is accepted" {
   expect read_changed("toluene", "methyl\u{a0}benzene").liquids[1].name == "methyl benzene"
   expect read_changed("toluene", "p\u{2011}xylene").liquids[1].name == "p\u{2011}xylene"
+}
+
+test "a sign is told in words, and then the rules apply to those" {
+  minus = each("-", "\u{2010}", "\u{2011}", "\u{2013}", "\u{2212}")
+  expect read_changed("toluene", "(S)-({minus})-limonene").liquids[1].name == "(S)-(minus)-limonene"
+
+  forms = samples.benzene_toluene_file.replace("benzene", "({minus})-menthol")
+  expect read(forms.replace("toluene", "(+)-menthol")) succeeds
+  expect read(forms.replace("toluene", each("(-)-menthol", "(minus)-menthol"))) fails Refused {
+    reason: "Two liquids are named (minus)-menthol.",
+  }
+
+  expect read(forms.replace("220.79", "20")) fails Refused {
+    reason: "The constants for (minus)-menthol seem to be for kelvins, which doesn't match the field antoine_units.",
+  }
 }
 
 test "whatever character is in a name, it's accepted or the reason that's given is true" {
