@@ -779,3 +779,31 @@ test "a name with no wrong symbol is refused for the rule that it breaks" with s
     expect run_command("setup") == refused(2, "On line 8 of the setup, the field name {rule}.")
   })
 }
+
+// The thermometer sinks from its first reading to 63.2 degrees, some 46 minutes later.
+const sinking = """
+  \{"stages": 4, "watts": 50, "returned_percent": 90, "antoine_units": "mmhg_celsius", "liquids": [
+    \{"name": "methanol", "milliliters": 10, "grams_per_milliliter": 0.792, "grams_per_mole": 32.04,
+      "antoine": \{"a": 8.08097, "b": 1582.271, "c": 239.726}},
+    \{"name": "chloroform", "milliliters": 10, "grams_per_milliliter": 1.489,
+      "grams_per_mole": 119.38, "antoine": \{"a": 6.95465, "b": 1170.966, "c": 226.232}},
+    \{"name": "glycol", "milliliters": 80, "grams_per_milliliter": 1.113, "grams_per_mole": 62.07,
+      "antoine": \{"a": 8.0908, "b": 2088.9, "c": 203.5}}]}
+  """
+
+test "the thermometer is already above a reading that's below the first drop's" with scenarios {
+  set_time_limit(120s)
+  expect_told(sinking, "--event 1 --change-at-degrees 63.5 --change-at-degrees 63.2", [
+    "Event 1 comes at the start. The first drop falls at 63.5 degrees Celsius. It is 53.4 percent chloroform and 46.6 percent methanol.",
+    "Flask 1 is changed at the start, when the thermometer is already above 63.2 degrees Celsius. It holds nothing.",
+    "Flask 2 is changed at the start, when the thermometer reaches 63.5 degrees Celsius. It holds nothing.",
+    "Flask 3 stays until the heat is turned off. It holds 95 milliliters, which is 78.9 percent glycol, 10.5 percent methanol and 10.5 percent chloroform.",
+    "The pot is left with 5 milliliters, which is more than 99.9 percent glycol.",
+  ])
+  expect_told(samples.benzene_toluene_file, "--event 1 --change-at-degrees 50 --delay 10s", [
+    "Event 1 comes at the start. The first drop falls at 80.2 degrees Celsius. It is 99.8 percent benzene and 0.2 percent toluene.",
+    "Flask 1 is due at the start, when the thermometer is already above 50 degrees Celsius, and is changed at 10 seconds. It holds 260 microliters, which is 99.8 percent benzene and 0.2 percent toluene.",
+    "Flask 2 stays until the heat is turned off. It holds 94.7 milliliters, which is 58.1 percent toluene and 41.9 percent benzene.",
+    "The pot is left with 5 milliliters, which is more than 99.9 percent toluene.",
+  ])
+}
