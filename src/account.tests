@@ -501,3 +501,27 @@ test "swaps don't overlap if their times are spoken alike, and hers are never sa
     expect not tell_flask(story, :short, :hers, 2, next)[0].contains(" flasks ready")
   }
 }
+
+type TenthsAway = Int where -30 <= it <= 30
+
+test "the thermometer is said to reach my reading only if it wasn't heard to start above it" (
+  experiment: Experiment,
+  away: TenthsAway,
+  wait: Wait,
+) {
+  story = story_of(experiment.setup())
+  first = listener.thousandths(listener.between(headline(story, 0), " falls at ", " Celsius"))
+  mark = first + 100 * each(away, -1, 0, 1)
+  line = answer(story, :short, 1, [:at_temperature(mark)], each(0s, wait.delay(story)))[1]
+  is_missed = line.starts_with("The run ends ")
+  verb = if mark < first and not is_missed { "is already above" } else { "reaches" }
+  expect listener.thousandths(listener.between(line, "the thermometer {verb} ", " Celsius")) == mark
+  if not is_missed {
+    expect line.contains(" at the start, when ") == (mark <= first)
+  }
+}
+
+test "a missed change at a reading below the first drop's is told as any other" {
+  expect answer(story_of(samples.benzene_toluene()), :short, 1, [:at_temperature(50_000)], 9h)[1]
+    == "The run ends too soon after the thermometer reaches 50 degrees Celsius, so that flask change is not made."
+}
