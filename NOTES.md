@@ -63,6 +63,8 @@
   would be spoken, which is to a tenth of a degree or to a second. A volume isn't rounded like that,
   and is reached when the total is within a millionth of it. If it's never reached though the total
   rounds up to it or beyond, I'm told so.
+- A change at a reading below the first drop's spoken one is due at the start, "when the thermometer is
+  already above" it. If it's missed, the run still "ends too soon after the thermometer reaches" it.
 - Changes that are due on one step go in this order: by event, by temperature, by time, by volume.
   Those of one kind go from the lowest number up, however they were typed.
 - Each change waits from its own due step, so delays don't add up.

@@ -336,7 +336,13 @@ fn tell_flask(story: Story, detail: Detail, whose: Whose, number: Int, flask: Fl
 // Any delay puts a change at a later sample than the one where it's due.
 fn ending(story: Story, flask: Flask) -> Text {
   change = flask.ended_by else return "stays until the heat is turned off"
-  cue = if change is :at_time(_) { "" } else { ", when {condition(change)}" }
+  cue = match change {
+    :at_time(_) => ""
+    :at_temperature(mark) if mark < units.to_tenth(story.samples[0].thermometer) =>
+      ", when the thermometer is already above {degrees(mark)}"
+    else => ", when {condition(change)}"
+  }
+
   if flask.due == flask.until {
     "is changed {when(story, flask.until)}{cue}"
   } else {

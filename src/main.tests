@@ -70,7 +70,7 @@ test "flask changes add their results, and leave the events as they were" with s
     expect changed.lines().map(line => "{line}")
       == plain + [
         "The run ends before the thermometer reaches 200 degrees Celsius, so that flask change is not made.",
-        "Flask 1 is changed at the start, when the thermometer reaches minus 5 degrees Celsius. It holds nothing.",
+        "Flask 1 is changed at the start, when the thermometer is already above minus 5 degrees Celsius. It holds nothing.",
         "Flask 2 is changed at 1 minute 26 seconds, when the total collected reaches 2.5 milliliters. It holds 2.5 milliliters, which is 62 percent benzene and 38 percent toluene.",
         "Flask 3 is changed at 5 minutes. It holds 6.2 milliliters, which is 61 percent benzene and 39 percent toluene.",
         "Flask 4 is changed at 5 minutes 45 seconds, when event 3 comes. It holds 1.3 milliliters, which is 60.1 percent benzene and 39.9 percent toluene.",
