@@ -85,6 +85,7 @@ pub fn run(setup: Setup, steps_per_percent: Int = default_steps_per_percent) -> 
   for _ in 0..=(100 - setup.leave_percent) * steps_per_percent {
     invariant only_drains(samples) and keeps_time(samples)
     invariant every sample in samples { has_no_more(left, sample.left) }
+    invariant (samples.first()?.left else left) == setup.liquids.map(liquid => liquid.volume)
 
     present = places_above(stock, negligible_share * drop_size)
     separation = column_for(setup, present).separate(
@@ -113,6 +114,7 @@ pub fn run(setup: Setup, steps_per_percent: Int = default_steps_per_percent) -> 
     }
   }
 
+  prove starts_full(samples, setup)
   samples[0] = as_poured(samples[0], setup, log_poured, drop_milliliters)
   samples
 }
@@ -120,6 +122,8 @@ pub fn run(setup: Setup, steps_per_percent: Int = default_steps_per_percent) -> 
 // One step can take much of a scarce, light liquid, and so be far hotter than its own first drop.
 // This gives the first step the temperatures and the drop of a pot that nothing has left yet.
 fn as_poured(step: Sample, setup: Setup, log_poured: [F64], drop_milliliters: F64) -> Sample {
+  claim if succeeds { result.left == step.left and result.time == step.time }
+
   first = Column.new(setup, setup.liquids).separate(log_poured, 0.0, step.log_drop)
 
   // Every later reading is a step ahead of its clock. So the curve has this one a step before the
