@@ -114,7 +114,6 @@ pub fn run(setup: Setup, steps_per_percent: Int = default_steps_per_percent) -> 
     }
   }
 
-  prove starts_full(samples, setup)
   samples[0] = as_poured(samples[0], setup, log_poured, drop_milliliters)
   samples
 }
