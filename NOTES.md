@@ -4,6 +4,9 @@
 - **Should she hear of three empty flasks where three advised swaps overlap?** With a long delay, an
   advised flask can be due before either of the two before it is changed. Each such line says "have two
   empty flasks ready", as the ticket words it, and names only the flask just before.
+- **Is it all right that a flask changed as purity is lost can be impure, if that's after one step?** With
+  0.2 milliliters of water in glycol, the first drop is pure and the loss is told at 7 seconds. A flask
+  that's changed then holds 90.5 percent water, since the ticket keeps the steps' volumes as they were.
 
 ## Rules that must always hold
 1. I'm told of a plateau only if the thermometer stayed within my band for as long as I asked.

@@ -1,8 +1,10 @@
+import ./column
 import ./plateaus { Steadiness }
 import ./samples { Experiment, Wait }
 import ./setup { Setup }
 import ./story { NoSuchEvent }
 import ./units { degree, milliliter }
+import ./vapor
 
 fn story_of(setup: Setup) -> Story {
   Story.new(setup, Steadiness { band: degree, hold: 2m }, 95, steps_per_percent: 2)
@@ -88,7 +90,11 @@ test "changing at the changes of purity gives pure flasks, and loses nothing" (
   flasks = collect(story, changes).flasks
   for flask in flasks {
     some(:at_event(number)) = flask.ended_by else continue
-    if story.events[number - 1].kind is :turns_impure(liquid) {
+    :turns_impure(liquid) = story.events[number - 1].kind else continue
+    if flask.until == 1 {
+      // Only the first drop was pure, and the flask gets all of the first step.
+      expect flask.share(liquid).is_near(first_step(story.setup)[liquid].exp(), 0.001)
+    } else {
       expect flask.share(liquid) > 0.9499
     }
   }
@@ -97,6 +103,12 @@ test "changing at the changes of purity gives pure flasks, and loses nothing" (
   for at, liquid in story.setup.liquids {
     expect flasks.sum(flask => Int(flask.contents[at])) + left[at] == liquid.volume
   }
+}
+
+// The logarithms of the shares in the first half percent that comes over.
+fn first_step(setup: Setup) -> List<F64> {
+  log_poured = vapor.log_shares(setup.liquids.map(liquid => F64(liquid.volume).ln()))
+  column.Column.new(setup, setup.liquids).separate(log_poured, 0.005, log_poured).log_drop
 }
 
 fn spoken_seconds(story: Story, at: Size) -> Int {

@@ -755,6 +755,15 @@ test "what follows goes on from the first drop" with scenarios {
   })
 }
 
+test "a flask gets the whole first step, though only its first drop is pure" with scenarios {
+  set_time_limit(120s)
+  files: [(Str, [u8])] = [("setup", wet_glycol)]
+  scenarios.run(main, autostart: false, files: files, () => {
+    expect run_command("setup --event 1 --change-at-event 3").stdout.lines()[1]
+      == "Flask 1 is changed at 7 seconds, when event 3 comes. It holds 10 microliters, which is 90.5 percent water and 9.5 percent glycol."
+  })
+}
+
 test "a name's sign is accepted, and told in words" with scenarios {
   set_time_limit(120s)
   setup = samples.benzene_toluene_file
