@@ -471,7 +471,9 @@ test "I'm told to have two flasks ready just where I hear that two advised swaps
   detail: Detail,
   wait: Wait,
 ) {
-  story = Story.new(experiment.setup(), usual, purity, steps_per_percent: 2)
+  // Made-up mixtures seldom have two changes that are close together, and the alkanes do.
+  setup = each(experiment.setup(), samples.three_alkanes())
+  story = Story.new(setup, usual, purity, steps_per_percent: 2)
   lines = tell_advice(story, detail, wait.delay(story), none)
   var last_changed = 0s, overlaps = 0
   for index, line in lines.filter(line => line.contains(", and is changed ")) {
@@ -510,14 +512,20 @@ test "the thermometer is said to reach my reading only if it wasn't heard to sta
   wait: Wait,
 ) {
   story = story_of(experiment.setup())
+  delay = wait.delay(story)
   first = listener.thousandths(listener.between(headline(story, 0), " falls at ", " Celsius"))
-  mark = first + 100 * each(away, -1, 0, 1)
-  line = answer(story, :short, 1, [:at_temperature(mark)], each(0s, wait.delay(story)))[1]
-  is_missed = line.starts_with("The run ends ")
-  verb = if mark < first and not is_missed { "is already above" } else { "reaches" }
-  expect listener.thousandths(listener.between(line, "the thermometer {verb} ", " Celsius")) == mark
-  if not is_missed {
-    expect line.contains(" at the start, when ") == (mark <= first)
+  for tenths in [Int(away), -1, 0, 1] {
+    mark = first + 100 * tenths
+    for waited in [0s, delay] {
+      line = answer(story, :short, 1, [:at_temperature(mark)], waited)[1]
+      is_missed = line.starts_with("The run ends ")
+      verb = if mark < first and not is_missed { "is already above" } else { "reaches" }
+      heard = listener.between(line, "the thermometer {verb} ", " Celsius")
+      expect listener.thousandths(heard) == mark
+      if not is_missed {
+        expect line.contains(" at the start, when ") == (mark <= first)
+      }
+    }
   }
 }
 
