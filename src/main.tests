@@ -1,5 +1,6 @@
 // These tests run the real main on a simulated machine.
 import server/scenarios { CommandResult, run_command, start_command }
+import ./handbook { setup_file }
 import ./listener
 import ./samples
 
@@ -237,34 +238,22 @@ test "a reader that goes away ends the tool with 141" with scenarios {
 }
 
 // Classroom setups, for the tests below of where plateaus are told.
-const aromatics = """
-  \{"stages": 2, "watts": 15, "returned_percent": 90, "antoine_units": "mmhg_celsius", "liquids": [
-    \{"name": "benzene", "milliliters": 50, "grams_per_milliliter": 0.876, "grams_per_mole": 78.11,
-      "antoine": \{"a": 6.90565, "b": 1211.033, "c": 220.79}},
-    \{"name": "toluene", "milliliters": 40, "grams_per_milliliter": 0.867, "grams_per_mole": 92.14,
-      "antoine": \{"a": 6.95464, "b": 1344.8, "c": 219.482}},
-    \{"name": "xylene", "milliliters": 60, "grams_per_milliliter": 0.861, "grams_per_mole": 106.17,
-      "antoine": \{"a": 6.99052, "b": 1453.43, "c": 215.307}}]}
-  """
+const aromatics = setup_file(`"stages": 2, "watts": 15, "returned_percent": 90`, [
+  (:benzene, 50.0),
+  (:toluene, 40.0),
+  (:xylene, 60.0),
+])
 
-const no_column = """
-  \{"stages": 0, "watts": 10, "returned_percent": 0, "antoine_units": "mmhg_celsius", "liquids": [
-    \{"name": "cyclohexane", "milliliters": 15, "grams_per_milliliter": 0.779,
-      "grams_per_mole": 84.16, "antoine": \{"a": 6.8413, "b": 1201.53, "c": 222.65}},
-    \{"name": "toluene", "milliliters": 15, "grams_per_milliliter": 0.867,
-      "grams_per_mole": 92.14, "antoine": \{"a": 6.95464, "b": 1344.8, "c": 219.482}}]}
-  """
+const no_column = setup_file(`"stages": 0, "watts": 10, "returned_percent": 0`, [
+  (:cyclohexane, 15.0),
+  (:toluene, 15.0),
+])
 
-const solvents = """
-  \{"stages": 2, "watts": 10, "returned_percent": 75, "kilopascals": 84,
-  "antoine_units": "mmhg_celsius", "liquids": [
-    \{"name": "acetone", "milliliters": 54, "grams_per_milliliter": 0.791,
-      "grams_per_mole": 58.08, "antoine": \{"a": 7.11714, "b": 1210.595, "c": 229.664}},
-    \{"name": "ethyl acetate", "milliliters": 34, "grams_per_milliliter": 0.902,
-      "grams_per_mole": 88.11, "antoine": \{"a": 7.10179, "b": 1244.95, "c": 217.88}},
-    \{"name": "octane", "milliliters": 8, "grams_per_milliliter": 0.703,
-      "grams_per_mole": 114.23, "antoine": \{"a": 6.91868, "b": 1351.99, "c": 209.155}}]}
-  """
+const solvents = setup_file(`"stages": 2, "watts": 10, "returned_percent": 75, "kilopascals": 84`, [
+  (:acetone, 54.0),
+  (:ethyl_acetate, 34.0),
+  (:octane, 8.0),
+])
 
 fn expect_told(setup: [u8], options: Str, lines: [Str]) {
   files: [(Str, [u8])] = [("setup", setup)]
@@ -330,16 +319,11 @@ test "the thermometer isn't said never to stay as long as a plateau was said to"
 }
 
 // A tiny run. The last trace of chloroform leaves the pot part way up the last rise.
-const microscale = """
-  \{"stages": 5, "watts": 0.00005, "returned_percent": 50, "antoine_units": "mmhg_celsius",
-  "liquids": [
-    \{"name": "chloroform", "milliliters": 0.001, "grams_per_milliliter": 1.489,
-      "grams_per_mole": 119.38, "antoine": \{"a": 6.4934, "b": 929.44, "c": 196.03}},
-    \{"name": "toluene", "milliliters": 0.002, "grams_per_milliliter": 0.867,
-      "grams_per_mole": 92.14, "antoine": \{"a": 6.95464, "b": 1344.8, "c": 219.482}},
-    \{"name": "xylene", "milliliters": 0.002, "grams_per_milliliter": 0.861,
-      "grams_per_mole": 106.17, "antoine": \{"a": 6.99052, "b": 1453.43, "c": 215.307}}]}
-  """
+const microscale = setup_file(`"stages": 5, "watts": 0.00005, "returned_percent": 50`, [
+  (:cold_chloroform, 0.001),
+  (:toluene, 0.002),
+  (:xylene, 0.002),
+])
 
 test "a tiny run has no plateau where a liquid's last trace boils away" with scenarios {
   set_time_limit(120s)
@@ -403,13 +387,8 @@ test "where nothing can be recovered, the advice tells how pure the drops get" w
   ])
 }
 
-const two_milliliters = """
-  \{"stages": 2, "watts": 2, "returned_percent": 50, "antoine_units": "mmhg_celsius", "liquids": [
-    \{"name": "pentane", "milliliters": 0.6, "grams_per_milliliter": 0.626,
-      "grams_per_mole": 72.15, "antoine": \{"a": 6.87632, "b": 1075.78, "c": 233.205}},
-    \{"name": "octane", "milliliters": 1.4, "grams_per_milliliter": 0.703,
-      "grams_per_mole": 114.23, "antoine": \{"a": 6.91868, "b": 1351.99, "c": 209.155}}]}
-  """
+const two_milliliters =
+  setup_file(`"stages": 2, "watts": 2, "returned_percent": 50`, [(:pentane, 0.6), (:octane, 1.4)])
 
 test "below a milliliter, the advice is to the microliter" with scenarios {
   expect_told(two_milliliters, "--event 1 --advise", [
@@ -497,15 +476,11 @@ test "a flask of hers that only rounds up to the purity is pointed out" with sce
   )
 }
 
-const xylene_first = """
-  \{"stages": 2, "watts": 60, "returned_percent": 90, "antoine_units": "mmhg_celsius", "liquids": [
-    \{"name": "xylene", "milliliters": 60, "grams_per_milliliter": 0.861, "grams_per_mole": 106.17,
-      "antoine": \{"a": 6.99052, "b": 1453.43, "c": 215.307}},
-    \{"name": "benzene", "milliliters": 50, "grams_per_milliliter": 0.876, "grams_per_mole": 78.11,
-      "antoine": \{"a": 6.90565, "b": 1211.033, "c": 220.79}},
-    \{"name": "toluene", "milliliters": 36, "grams_per_milliliter": 0.867, "grams_per_mole": 92.14,
-      "antoine": \{"a": 6.95464, "b": 1344.8, "c": 219.482}}]}
-  """
+const xylene_first = setup_file(`"stages": 2, "watts": 60, "returned_percent": 90`, [
+  (:xylene, 60.0),
+  (:benzene, 50.0),
+  (:toluene, 36.0),
+])
 
 test "what's recovered is told in the setup's order" with scenarios {
   set_time_limit(120s)
@@ -529,11 +504,7 @@ test "what's recovered is told in the setup's order" with scenarios {
   )
 }
 
-const water = """
-  \{"stages": 0, "watts": 100, "returned_percent": 0, "antoine_units": "mmhg_celsius", "liquids": [
-    \{"name": "water", "milliliters": 50, "grams_per_milliliter": 0.998, "grams_per_mole": 18.015,
-      "antoine": \{"a": 8.07131, "b": 1730.63, "c": 233.426}}]}
-  """
+const water = setup_file(`"stages": 0, "watts": 100, "returned_percent": 0`, [(:water, 50.0)])
 
 test "a single liquid needs no change, and all her flasks of it count" with scenarios {
   expect_told(water, "--event 1 --change-at-time 5m --advise", [
@@ -708,21 +679,11 @@ test "the advice warns of a swap that's due before the last one is over" with sc
 }
 
 // In these two, the very first step takes so much of the light liquid that the drops get heavier.
-const wet_glycol = """
-  \{"stages": 6, "watts": 50, "returned_percent": 92, "antoine_units": "mmhg_celsius", "liquids": [
-    \{"name": "water", "milliliters": 0.2, "grams_per_milliliter": 0.998, "grams_per_mole": 18.015,
-      "antoine": \{"a": 8.07131, "b": 1730.63, "c": 233.426}},
-    \{"name": "glycol", "milliliters": 99.8, "grams_per_milliliter": 1.113, "grams_per_mole": 62.07,
-      "antoine": \{"a": 8.0908, "b": 2088.9, "c": 203.5}}]}
-  """
+const wet_glycol =
+  setup_file(`"stages": 6, "watts": 50, "returned_percent": 92`, [(:water, 0.2), (:glycol, 99.8)])
 
-const little_pentane = """
-  \{"stages": 8, "watts": 50, "returned_percent": 70, "antoine_units": "mmhg_celsius", "liquids": [
-    \{"name": "pentane", "milliliters": 1, "grams_per_milliliter": 0.626, "grams_per_mole": 72.15,
-      "antoine": \{"a": 6.87632, "b": 1075.78, "c": 233.205}},
-    \{"name": "decane", "milliliters": 99, "grams_per_milliliter": 0.73, "grams_per_mole": 142.28,
-      "antoine": \{"a": 6.94365, "b": 1495.17, "c": 193.86}}]}
-  """
+const little_pentane =
+  setup_file(`"stages": 8, "watts": 50, "returned_percent": 70`, [(:pentane, 1.0), (:decane, 99.0)])
 
 test "the first drop is that of the mixture as it was poured" with scenarios {
   set_time_limit(120s)
@@ -790,15 +751,11 @@ test "a name with no wrong symbol is refused for the rule that it breaks" with s
 }
 
 // The thermometer sinks from its first reading to 63.2 degrees, some 46 minutes later.
-const sinking = """
-  \{"stages": 4, "watts": 50, "returned_percent": 90, "antoine_units": "mmhg_celsius", "liquids": [
-    \{"name": "methanol", "milliliters": 10, "grams_per_milliliter": 0.792, "grams_per_mole": 32.04,
-      "antoine": \{"a": 8.08097, "b": 1582.271, "c": 239.726}},
-    \{"name": "chloroform", "milliliters": 10, "grams_per_milliliter": 1.489,
-      "grams_per_mole": 119.38, "antoine": \{"a": 6.95465, "b": 1170.966, "c": 226.232}},
-    \{"name": "glycol", "milliliters": 80, "grams_per_milliliter": 1.113, "grams_per_mole": 62.07,
-      "antoine": \{"a": 8.0908, "b": 2088.9, "c": 203.5}}]}
-  """
+const sinking = setup_file(`"stages": 4, "watts": 50, "returned_percent": 90`, [
+  (:methanol, 10.0),
+  (:chloroform, 10.0),
+  (:glycol, 80.0),
+])
 
 test "the thermometer is already above a reading that's below the first drop's" with scenarios {
   set_time_limit(120s)
