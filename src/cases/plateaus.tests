@@ -1,0 +1,102 @@
+// Where plateaus are told, and where they aren't.
+import server/scenarios
+import ../handbook { setup_file }
+import ../listener
+import ../main { distill, no_column, simple, told }
+import ../samples { benzene_toluene_file, three_alkanes_file }
+
+with scenarios
+
+type BandTenths = Int where 1 <= it <= 12
+type HoldSeconds = Int where 1 <= it <= 400
+
+test "what's heard of a plateau keeps to the band and the hold that were typed" (
+  tenths: BandTenths,
+  seconds: HoldSeconds,
+) {
+  options = "--band {tenths / 10}.{tenths % 10} --hold {seconds / 60}m{seconds % 60}s"
+  heard = distill(simple, "--detail full {options}").stdout
+  rule = listener.between(heard, "A plateau has to stay within a band of ", "\n")
+  expect listener.thousandths(rule) == tenths * 100
+  expect listener.time(listener.between(rule, " for ", ".")) == 1s * seconds
+
+  plateaus = heard.lines().filter_map(line => listener.plateau(line))
+  expect plateaus.is_empty() == (heard.contains(" no plateau"))
+  for plateau in plateaus {
+    expect plateau.highest - plateau.lowest <= tenths * 100 and plateau.length >= 1s * seconds
+  }
+}
+
+test "the thermometer isn't said never to stay as long as a plateau was said to" {
+  // It's a little short of the second that it's rounded to.
+  heard = distill(benzene_toluene_file, "--hold 20m").stdout
+  expect heard.contains("Celsius for 20 minutes 1 second.") and not heard.contains(" no plateau")
+  expect distill(benzene_toluene_file, "--hold 20m1s").stdout.lines()[2]
+    == "The thermometer has no pause that clearly stays within a band of 1 degree Celsius for 20 minutes 1 second, so no plateau is told."
+  expect distill(benzene_toluene_file, "--hold 20m2s").stdout.lines()[2]
+    == "The thermometer never stays within a band of 1 degree Celsius for 20 minutes 2 seconds, so there is no plateau."
+}
+
+test "a narrow band and a short hold don't turn a rise into a staircase" {
+  expect distill(benzene_toluene_file, "--band 0.5 --hold 10s --event 5") == told([
+    "Event 5 comes at 23 minutes 42 seconds. The main liquid in the drops becomes toluene, at 97.5 degrees Celsius.",
+  ])
+  expect distill(benzene_toluene_file, "--band 0.2 --hold 10s --event 8") == told([
+    "Event 8 comes at 54 minutes 56 seconds. The heat is turned off at 110.6 degrees Celsius, with 5 milliliters left in the pot.",
+  ])
+  expect distill(three_alkanes_file, "--hold 10s --event 13") == told([
+    "Event 13 comes at 45 minutes 44 seconds. The heat is turned off at 125.7 degrees Celsius, with 6 milliliters left in the pot.",
+  ])
+}
+
+const aromatics = setup_file(`"stages": 2, "watts": 15, "returned_percent": 90`, [
+  (:benzene, 50.0),
+  (:toluene, 40.0),
+  (:xylene, 60.0),
+])
+
+test "a slow climb has no plateau where it never pauses" {
+  expect distill(aromatics, "--event 10") == told([
+    "Event 10 comes at 8 hours 57 minutes 4 seconds. The heat is turned off at 138.4 degrees Celsius, with 7.5 milliliters left in the pot.",
+  ])
+}
+
+test "an opening plateau begins at the start" {
+  expect distill(no_column, "--event 2 --change-at-event 2") == told([
+    "Event 2 comes at the start. A plateau begins. The thermometer stays between 92.9 and 93.9 degrees Celsius for 2 minutes 16 seconds.",
+    "Flask 1 is changed at the start, when event 2 comes. It holds nothing.",
+    "Flask 2 stays until the heat is turned off. It holds 28.5 milliliters, which is 52.4 percent cyclohexane and 47.6 percent toluene.",
+    "The pot is left with 1.5 milliliters, which is 95.8 percent toluene and 4.2 percent cyclohexane.",
+  ])
+  expect distill(aromatics, "--event 1 --change-at-event 2") == told([
+    "Event 1 comes at the start. The first drop falls at 83.3 degrees Celsius. It is 93.6 percent benzene, 5.7 percent toluene and 0.7 percent xylene.",
+    "Flask 1 is changed at the start, when event 2 comes. It holds nothing.",
+    "Flask 2 stays until the heat is turned off. It holds 142.5 milliliters, which is 36.8 percent xylene, 35.1 percent benzene and 28.1 percent toluene.",
+    "The pot is left with 7.5 milliliters, which is more than 99.9 percent xylene.",
+  ])
+}
+
+const solvents = setup_file(`"stages": 2, "watts": 10, "returned_percent": 75, "kilopascals": 84`, [
+  (:acetone, 54.0),
+  (:ethyl_acetate, 34.0),
+  (:octane, 8.0),
+])
+
+test "a middle liquid's short plateau is one of the events" {
+  expect distill(solvents, "--band 0.5 --event 11") == told([
+    "Event 11 comes at 3 hours 58 minutes 28 seconds. The heat is turned off at 118.9 degrees Celsius, with 4.8 milliliters left in the pot.",
+  ])
+}
+
+// A tiny run. The last trace of chloroform leaves the pot part way up the last rise.
+const microscale = setup_file(`"stages": 5, "watts": 0.00005, "returned_percent": 50`, [
+  (:cold_chloroform, 0.001),
+  (:toluene, 0.002),
+  (:xylene, 0.002),
+])
+
+test "a tiny run has no plateau where a liquid's last trace boils away" {
+  expect distill(microscale, "--band 0.1 --event 7") == told([
+    "Event 7 comes at 10 hours 20 minutes 12 seconds. A rise begins. The thermometer climbs from 122.1 to 138 degrees Celsius in 7 hours 14 minutes 49 seconds.",
+  ])
+}
