@@ -37,29 +37,11 @@ test "the thermometer isn't said never to stay as long as a plateau was said to"
     == "The thermometer never stays within a band of 1 degree Celsius for 20 minutes 2 seconds, so there is no plateau."
 }
 
-test "a narrow band and a short hold don't turn a rise into a staircase" {
-  expect distill(benzene_toluene_file, "--band 0.5 --hold 10s --event 5") == told([
-    "Event 5 comes at 23 minutes 42 seconds. The main liquid in the drops becomes toluene, at 97.5 degrees Celsius.",
-  ])
-  expect distill(benzene_toluene_file, "--band 0.2 --hold 10s --event 8") == told([
-    "Event 8 comes at 54 minutes 56 seconds. The heat is turned off at 110.6 degrees Celsius, with 5 milliliters left in the pot.",
-  ])
-  expect distill(three_alkanes_file, "--hold 10s --event 13") == told([
-    "Event 13 comes at 45 minutes 44 seconds. The heat is turned off at 125.7 degrees Celsius, with 6 milliliters left in the pot.",
-  ])
-}
-
 const aromatics = setup_file(`"stages": 2, "watts": 15, "returned_percent": 90`, [
   (:benzene, 50.0),
   (:toluene, 40.0),
   (:xylene, 60.0),
 ])
-
-test "a slow climb has no plateau where it never pauses" {
-  expect distill(aromatics, "--event 10") == told([
-    "Event 10 comes at 8 hours 57 minutes 4 seconds. The heat is turned off at 138.4 degrees Celsius, with 7.5 milliliters left in the pot.",
-  ])
-}
 
 test "an opening plateau begins at the start" {
   expect distill(no_column, "--event 2 --change-at-event 2") == told([
@@ -76,6 +58,43 @@ test "an opening plateau begins at the start" {
   ])
 }
 
+// The lowest and highest reading of each plateau that's told, in degrees Celsius.
+fn plateau_ranges(setup: [u8], options: Str = "") -> List<(F64, F64)> {
+  distill(setup, options).stdout
+    .lines()
+    .filter_map(line => listener.plateau(line))
+    .map(plateau => (F64(plateau.lowest) / 1000.0, F64(plateau.highest) / 1000.0))
+}
+
+// The tests from here on also ask for a later event by its number. That shows that no other event,
+// such as a rise, came or went with a plateau, which would have renumbered it.
+test "a narrow band and a short hold don't turn a rise into a staircase" {
+  expect plateau_ranges(benzene_toluene_file, "--band 0.5 --hold 10s")
+    == [(80.2, 80.7), (110.1, 110.6)]
+  expect distill(benzene_toluene_file, "--band 0.5 --hold 10s --event 5") == told([
+    "Event 5 comes at 23 minutes 42 seconds. The main liquid in the drops becomes toluene, at 97.5 degrees Celsius.",
+  ])
+
+  expect plateau_ranges(benzene_toluene_file, "--band 0.2 --hold 10s")
+    == [(80.2, 80.4), (110.4, 110.6)]
+  expect distill(benzene_toluene_file, "--band 0.2 --hold 10s --event 8") == told([
+    "Event 8 comes at 54 minutes 56 seconds. The heat is turned off at 110.6 degrees Celsius, with 5 milliliters left in the pot.",
+  ])
+
+  expect plateau_ranges(three_alkanes_file, "--hold 10s")
+    == [(36.3, 37.3), (67.9, 68.9), (124.7, 125.7)]
+  expect distill(three_alkanes_file, "--hold 10s --event 13") == told([
+    "Event 13 comes at 45 minutes 44 seconds. The heat is turned off at 125.7 degrees Celsius, with 6 milliliters left in the pot.",
+  ])
+}
+
+test "a slow climb has no plateau where it never pauses" {
+  expect plateau_ranges(aromatics) == [(83.3, 84.3), (120.2, 121.2), (137.4, 138.4)]
+  expect distill(aromatics, "--event 10") == told([
+    "Event 10 comes at 8 hours 57 minutes 4 seconds. The heat is turned off at 138.4 degrees Celsius, with 7.5 milliliters left in the pot.",
+  ])
+}
+
 const solvents = setup_file(`"stages": 2, "watts": 10, "returned_percent": 75, "kilopascals": 84`, [
   (:acetone, 54.0),
   (:ethyl_acetate, 34.0),
@@ -83,6 +102,7 @@ const solvents = setup_file(`"stages": 2, "watts": 10, "returned_percent": 75, "
 ])
 
 test "a middle liquid's short plateau is one of the events" {
+  expect plateau_ranges(solvents, "--band 0.5") == [(52.9, 53.4), (71.8, 72.3)]
   expect distill(solvents, "--band 0.5 --event 11") == told([
     "Event 11 comes at 3 hours 58 minutes 28 seconds. The heat is turned off at 118.9 degrees Celsius, with 4.8 milliliters left in the pot.",
   ])
@@ -96,6 +116,7 @@ const microscale = setup_file(`"stages": 5, "watts": 0.00005, "returned_percent"
 ])
 
 test "a tiny run has no plateau where a liquid's last trace boils away" {
+  expect plateau_ranges(microscale, "--band 0.1") == [(62.8, 62.9), (122.0, 122.1), (138.0, 138.1)]
   expect distill(microscale, "--band 0.1 --event 7") == told([
     "Event 7 comes at 10 hours 20 minutes 12 seconds. A rise begins. The thermometer climbs from 122.1 to 138 degrees Celsius in 7 hours 14 minutes 49 seconds.",
   ])
