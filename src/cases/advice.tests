@@ -1,29 +1,25 @@
 // The advice, and how her own flasks compare with it.
 import server/scenarios
 import ../handbook { setup_file }
-import ../main { distill, no_column, told }
+import ../main { benzene_toluene_events, distill, no_column, told }
 import ../samples { benzene_toluene_file, three_alkanes_file }
 
 with scenarios
 
+// For benzene and toluene, with no delay. Her own changes make no difference to these lines.
+const advised_flasks = """
+  The advice for 95 percent purity has 2 flask changes. Go by the totals and not the thermometer, since a change that is slightly early or late can cost a flask its purity.
+  Advised flask 1 is changed at 22 minutes 30 seconds, when the total collected reaches 36.4 milliliters. It holds 36.4 milliliters, which is 95.1 percent benzene and 4.9 percent toluene. The change comes after event 4, at 94.6 degrees Celsius.
+  Advised flask 2 is changed at 26 minutes, when the total collected reaches 42.4 milliliters. It holds 6 milliliters, which is 54 percent toluene and 46 percent benzene. The change comes after event 5, at 102.1 degrees Celsius.
+  Advised flask 3 stays until the heat is turned off. It holds 52.6 milliliters, which is 95 percent toluene and 5 percent benzene.
+  """
+
 test "the advice follows the whole account" {
   expect distill(benzene_toluene_file, "--advise") == told([
-    "The pot starts with 40 milliliters of benzene and 60 milliliters of toluene.",
-    "There are 8 events. Times count from the first drop, and percentages are by volume.",
-    "Event 1 comes at the start. The first drop falls at 80.2 degrees Celsius. It is 99.8 percent benzene and 0.2 percent toluene.",
-    "Event 2 comes at the start. A plateau begins. The thermometer stays between 80.2 and 81.2 degrees Celsius for 16 minutes 48 seconds.",
-    "Event 3 comes at 16 minutes 48 seconds. A rise begins. The thermometer climbs from 81.2 to 109.6 degrees Celsius in 18 minutes 7 seconds.",
-    "Event 4 comes at 17 minutes 56 seconds. The share of benzene in the drops falls below 95 percent, at 82.2 degrees Celsius.",
-    "Event 5 comes at 23 minutes 42 seconds. The main liquid in the drops becomes toluene, at 97.5 degrees Celsius.",
-    "Event 6 comes at 34 minutes 16 seconds. The share of toluene in the drops reaches 95 percent, at 109.4 degrees Celsius.",
-    "Event 7 comes at 34 minutes 55 seconds. A plateau begins. The thermometer stays between 109.6 and 110.6 degrees Celsius for 20 minutes 1 second.",
-    "Event 8 comes at 54 minutes 56 seconds. The heat is turned off at 110.6 degrees Celsius, with 5 milliliters left in the pot.",
+    benzene_toluene_events,
     "Flask 1 stays until the heat is turned off. It holds 95 milliliters, which is 57.9 percent toluene and 42.1 percent benzene.",
     "The pot is left with 5 milliliters, which is more than 99.9 percent toluene.",
-    "The advice for 95 percent purity has 2 flask changes. Go by the totals and not the thermometer, since a change that is slightly early or late can cost a flask its purity.",
-    "Advised flask 1 is changed at 22 minutes 30 seconds, when the total collected reaches 36.4 milliliters. It holds 36.4 milliliters, which is 95.1 percent benzene and 4.9 percent toluene. The change comes after event 4, at 94.6 degrees Celsius.",
-    "Advised flask 2 is changed at 26 minutes, when the total collected reaches 42.4 milliliters. It holds 6 milliliters, which is 54 percent toluene and 46 percent benzene. The change comes after event 5, at 102.1 degrees Celsius.",
-    "Advised flask 3 stays until the heat is turned off. It holds 52.6 milliliters, which is 95 percent toluene and 5 percent benzene.",
+    advised_flasks,
     "The advice recovers 86.5 percent of all the benzene, which is 34.6 milliliters.",
     "The advice recovers 83.3 percent of all the toluene, which is 50 milliliters.",
   ])
@@ -81,10 +77,7 @@ test "her own flasks are compared with the advice" {
     "Flask 2 is changed at 34 minutes 16 seconds, when event 6 comes. It holds 28.2 milliliters, which is 61 percent toluene and 39 percent benzene.",
     "Flask 3 stays until the heat is turned off. It holds 37.8 milliliters, which is 99.3 percent toluene and 0.7 percent benzene.",
     "The pot is left with 5 milliliters, which is more than 99.9 percent toluene.",
-    "The advice for 95 percent purity has 2 flask changes. Go by the totals and not the thermometer, since a change that is slightly early or late can cost a flask its purity.",
-    "Advised flask 1 is changed at 22 minutes 30 seconds, when the total collected reaches 36.4 milliliters. It holds 36.4 milliliters, which is 95.1 percent benzene and 4.9 percent toluene. The change comes after event 4, at 94.6 degrees Celsius.",
-    "Advised flask 2 is changed at 26 minutes, when the total collected reaches 42.4 milliliters. It holds 6 milliliters, which is 54 percent toluene and 46 percent benzene. The change comes after event 5, at 102.1 degrees Celsius.",
-    "Advised flask 3 stays until the heat is turned off. It holds 52.6 milliliters, which is 95 percent toluene and 5 percent benzene.",
+    advised_flasks,
     "The advice recovers 86.5 percent of all the benzene, which is 34.6 milliliters. Your flasks recover 28.7 milliliters.",
     "The advice recovers 83.3 percent of all the toluene, which is 50 milliliters. Your flasks recover 37.6 milliliters.",
   ])
@@ -99,10 +92,7 @@ test "a flask of hers that only rounds up to the purity is pointed out" {
     "Flask 3 is changed at 41 minutes 18 seconds, when the total collected reaches 70 milliliters. It holds 20 milliliters, which is 95.5 percent toluene and 4.5 percent benzene.",
     "Flask 4 stays until the heat is turned off. It holds 25 milliliters, which is 99.9 percent toluene and 0.1 percent benzene.",
     "The pot is left with 5 milliliters, which is more than 99.9 percent toluene.",
-    "The advice for 95 percent purity has 2 flask changes. Go by the totals and not the thermometer, since a change that is slightly early or late can cost a flask its purity.",
-    "Advised flask 1 is changed at 22 minutes 30 seconds, when the total collected reaches 36.4 milliliters. It holds 36.4 milliliters, which is 95.1 percent benzene and 4.9 percent toluene. The change comes after event 4, at 94.6 degrees Celsius.",
-    "Advised flask 2 is changed at 26 minutes, when the total collected reaches 42.4 milliliters. It holds 6 milliliters, which is 54 percent toluene and 46 percent benzene. The change comes after event 5, at 102.1 degrees Celsius.",
-    "Advised flask 3 stays until the heat is turned off. It holds 52.6 milliliters, which is 95 percent toluene and 5 percent benzene.",
+    advised_flasks,
     "The advice recovers 86.5 percent of all the benzene, which is 34.6 milliliters. Your flasks recover none. Your flask 1 falls just short of 95 percent, though it rounds up to that.",
     "The advice recovers 83.3 percent of all the toluene, which is 50 milliliters. Your flasks recover 44.1 milliliters.",
   ])

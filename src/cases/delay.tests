@@ -1,6 +1,6 @@
 // Her own flask changes, when it takes her time to make them.
 import server/scenarios
-import ../main { distill, told }
+import ../main { benzene_toluene_events, distill, told }
 import ../samples { benzene_toluene_file, three_alkanes_file }
 
 with scenarios
@@ -8,16 +8,7 @@ with scenarios
 test "with a delay, each flask is due and then changed, and the events stay" {
   options = "--delay 10s --change-at-event 4 --change-at-event 6"
   expect distill(benzene_toluene_file, options) == told([
-    "The pot starts with 40 milliliters of benzene and 60 milliliters of toluene.",
-    "There are 8 events. Times count from the first drop, and percentages are by volume.",
-    "Event 1 comes at the start. The first drop falls at 80.2 degrees Celsius. It is 99.8 percent benzene and 0.2 percent toluene.",
-    "Event 2 comes at the start. A plateau begins. The thermometer stays between 80.2 and 81.2 degrees Celsius for 16 minutes 48 seconds.",
-    "Event 3 comes at 16 minutes 48 seconds. A rise begins. The thermometer climbs from 81.2 to 109.6 degrees Celsius in 18 minutes 7 seconds.",
-    "Event 4 comes at 17 minutes 56 seconds. The share of benzene in the drops falls below 95 percent, at 82.2 degrees Celsius.",
-    "Event 5 comes at 23 minutes 42 seconds. The main liquid in the drops becomes toluene, at 97.5 degrees Celsius.",
-    "Event 6 comes at 34 minutes 16 seconds. The share of toluene in the drops reaches 95 percent, at 109.4 degrees Celsius.",
-    "Event 7 comes at 34 minutes 55 seconds. A plateau begins. The thermometer stays between 109.6 and 110.6 degrees Celsius for 20 minutes 1 second.",
-    "Event 8 comes at 54 minutes 56 seconds. The heat is turned off at 110.6 degrees Celsius, with 5 milliliters left in the pot.",
+    benzene_toluene_events,
     "Flask 1 is due at 17 minutes 56 seconds, when event 4 comes, and is changed at 18 minutes 6 seconds. It holds 29.2 milliliters, which is 99.2 percent benzene and 0.8 percent toluene.",
     "Flask 2 is due at 34 minutes 16 seconds, when event 6 comes, and is changed at 34 minutes 26 seconds. It holds 28.2 milliliters, which is 61.9 percent toluene and 38.1 percent benzene.",
     "Flask 3 stays until the heat is turned off. It holds 37.5 milliliters, which is 99.3 percent toluene and 0.7 percent benzene.",
