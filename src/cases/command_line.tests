@@ -1,10 +1,33 @@
 // The help, the refusals and the exit codes.
 import server/scenarios { CommandResult, run_command, start_command }
 import ../listener
-import ../main { distill, refused, simple, with_setup }
+import ../main { distill, refused, simple, told, with_setup }
 import ../options
+import ../samples { benzene_toluene_file }
 
 with scenarios
+
+test "the help tells every option" {
+  with_setup(simple, () => {
+    expect run_command("--help") == told([
+      "This command simulates a distillation and tells what happens.",
+      "Give it the name of your tutor's setup file, followed by any of these options.",
+      "The option --detail takes the word short, full or stages. The default is short.",
+      "The option --event takes an event's number, and tells only that event.",
+      "The next four options each change the collecting flask, and can be mixed and repeated.",
+      "The option --change-at-event takes an event's number.",
+      "The option --change-at-degrees takes a thermometer reading in degrees Celsius.",
+      "The option --change-at-time takes the time since the first drop, such as 12m30s for 12 minutes 30 seconds.",
+      "The option --change-at-milliliters takes the total collected in all the flasks.",
+      "The option --delay takes the time that you need to swap a flask, such as 15s for 15 seconds. Each change, yours or advised, is then made that long after it's due.",
+      "The option --advise takes no value, and adds the flask changes that recover the most at the chosen purity.",
+      "The last three options decide what counts as an event, so they can change the events' numbers.",
+      "The option --band sets how many degrees Celsius a plateau may span. The default is 1.",
+      "The option --hold sets how long a plateau must last, such as 90s for 90 seconds. The default is 2 minutes.",
+      "The option --purity sets the percentage at which the drops count as pure. The default is 95.",
+    ])
+  })
+}
 
 test "the help is in sentences" {
   with_setup(simple, () => {
@@ -109,9 +132,14 @@ test "a setup that isn't there is refused" {
 
 const cold = simple.replace(`"watts": 50`, `"watts": 1e-15`)
 
+test "a run that would outlast the clock isn't simulated" {
+  endless = refused(1, "This distillation would take thousands of years.")
+  expect distill(cold) == endless
+  expect distill(benzene_toluene_file.replace(`"watts": 50`, `"watts": 1e-12`)) == endless
+}
+
 test "mistakes are refused, with nothing narrated" {
   expect distill(`{}`) == refused(2, "On line 1 of the setup, the field liquids is needed.")
-  expect distill(cold) == refused(1, "This distillation would take thousands of years.")
   expect distill(simple, "--purity 50") == refused(
     2,
     "The option --purity takes from 50.1 to 99.9 percent, with at most 1 decimal place.",

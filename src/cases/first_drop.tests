@@ -39,6 +39,10 @@ test "what follows goes on from the first drop" {
 }
 
 test "a flask gets the whole first step, though only its first drop is pure" {
-  expect distill(wet_glycol, "--event 1 --change-at-event 3").stdout.lines()[1]
-    == "Flask 1 is changed at 7 seconds, when event 3 comes. It holds 10 microliters, which is 90.5 percent water and 9.5 percent glycol."
+  expect distill(wet_glycol, "--event 3 --change-at-event 3") == told([
+    "Event 3 comes at 7 seconds. The share of water in the drops falls below 95 percent, at 133.6 degrees Celsius.",
+    "Flask 1 is changed at 7 seconds, when event 3 comes. It holds 10 microliters, which is 90.5 percent water and 9.5 percent glycol.",
+    "Flask 2 stays until the heat is turned off. It holds 95 milliliters, which is 99.8 percent glycol and 0.2 percent water.",
+    "The pot is left with 5 milliliters, which is more than 99.9 percent glycol.",
+  ])
 }

@@ -39,12 +39,17 @@ test "changes at one moment are told in the order of their events" {
 test "a volume that's missed only by rounding is explained" {
   // This run collects 9.96 milliliters.
   setup = simple.replace(`"milliliters": 60`, `"milliliters": 59.6`)
-  heard = distill(setup, "--event 1 --change-at-milliliters 10").stdout.lines()
-  expect heard[1]
-    == "The run ends before the total collected reaches 10 milliliters, so that flask change is not made. The total falls just short, though it rounds up to 10 milliliters."
-  expect heard[2].starts_with(
-    "Flask 1 stays until the heat is turned off. It holds 10 milliliters,"
-  )
+  expect distill(setup, "--band 0.1 --change-at-milliliters 10") == told([
+    "The pot starts with 40 milliliters of benzene and 59.6 milliliters of toluene.",
+    "There are 3 events. Times count from the first drop, and percentages are by volume.",
+    "The thermometer never stays within a band of 0.1 degrees Celsius for 2 minutes, so there is no plateau.",
+    "Event 1 comes at the start. The first drop falls at 93.8 degrees Celsius. It is 62.5 percent benzene and 37.5 percent toluene.",
+    "Event 2 comes at the start. A rise begins. The thermometer climbs from 93.8 to 94.5 degrees Celsius in 5 minutes 44 seconds.",
+    "Event 3 comes at 5 minutes 44 seconds. The heat is turned off at 94.5 degrees Celsius, with 89.6 milliliters left in the pot.",
+    "The run ends before the total collected reaches 10 milliliters, so that flask change is not made. The total falls just short, though it rounds up to 10 milliliters.",
+    "Flask 1 stays until the heat is turned off. It holds 10 milliliters, which is 61.3 percent benzene and 38.7 percent toluene.",
+    "The pot is left with 89.6 milliliters, which is 62.2 percent toluene and 37.8 percent benzene.",
+  ])
 }
 
 // The thermometer sinks from its first reading to 63.2 degrees, some 46 minutes later.

@@ -31,8 +31,19 @@ test "the thermometer isn't said never to stay as long as a plateau was said to"
   // It's a little short of the second that it's rounded to.
   heard = distill(benzene_toluene_file, "--hold 20m").stdout
   expect heard.contains("Celsius for 20 minutes 1 second.") and not heard.contains(" no plateau")
-  expect distill(benzene_toluene_file, "--hold 20m1s").stdout.lines()[2]
-    == "The thermometer has no pause that clearly stays within a band of 1 degree Celsius for 20 minutes 1 second, so no plateau is told."
+  expect distill(benzene_toluene_file, "--hold 20m1s") == told([
+    "The pot starts with 40 milliliters of benzene and 60 milliliters of toluene.",
+    "There are 6 events. Times count from the first drop, and percentages are by volume.",
+    "The thermometer has no pause that clearly stays within a band of 1 degree Celsius for 20 minutes 1 second, so no plateau is told.",
+    "Event 1 comes at the start. The first drop falls at 80.2 degrees Celsius. It is 99.8 percent benzene and 0.2 percent toluene.",
+    "Event 2 comes at the start. A rise begins. The thermometer climbs from 80.2 to 110.6 degrees Celsius in 54 minutes 56 seconds.",
+    "Event 3 comes at 17 minutes 56 seconds. The share of benzene in the drops falls below 95 percent, at 82.2 degrees Celsius.",
+    "Event 4 comes at 23 minutes 42 seconds. The main liquid in the drops becomes toluene, at 97.5 degrees Celsius.",
+    "Event 5 comes at 34 minutes 16 seconds. The share of toluene in the drops reaches 95 percent, at 109.4 degrees Celsius.",
+    "Event 6 comes at 54 minutes 56 seconds. The heat is turned off at 110.6 degrees Celsius, with 5 milliliters left in the pot.",
+    "Flask 1 stays until the heat is turned off. It holds 95 milliliters, which is 57.9 percent toluene and 42.1 percent benzene.",
+    "The pot is left with 5 milliliters, which is more than 99.9 percent toluene.",
+  ])
   expect distill(benzene_toluene_file, "--hold 20m2s").stdout.lines()[2]
     == "The thermometer never stays within a band of 1 degree Celsius for 20 minutes 2 seconds, so there is no plateau."
 }
