@@ -19,6 +19,9 @@ pub data Flask {
   ended_by: Change?,       // none for the flask that's there when the heat is turned off
 }
 
+// Any delay puts a change at a later sample than the one where it's due.
+pub fn Flask.is_delayed(self) -> Bool { @until != @due }
+
 // A change that isn't made. If it was due, the run ended before the delay was over.
 pub data Missed { change: Change, was_due: Bool }
 

@@ -11,7 +11,7 @@ fn tell_advice(story: Story, detail: Detail, delay: Duration, hers: [Flask]?) ->
     identical(run, story) and wait == delay and advice.best_changes(story, delay) returned asked
   }
 
-  claim before tell_flask(_, _, _, number, flask) {
+  claim before tell_advised_flask(_, _, number, flask) {
     any flasks.collect(_, _, _) returned got { got.flasks.get(number - 1) == some(flask) }
   }
 
@@ -32,7 +32,7 @@ fn tell_advice(story: Story, detail: Detail, delay: Duration, hers: [Flask]?) ->
     // Without this, the proof takes a long search.
     invariant announces_nothing(lines)
 
-    lines.append(tell_flask(story, detail, :advised, index + 1, flask))
+    lines.append(tell_advised_flask(story, detail, index + 1, flask))
   }
 
   for liquid in 0..story.setup.liquids.size {
@@ -45,11 +45,19 @@ fn tell_advice(story: Story, detail: Detail, delay: Duration, hers: [Flask]?) ->
   lines
 }
 
+fn tell_advised_flask(story: Story, detail: Detail, number: Int, flask: Flask) -> List<Text> {
+  claim announces_nothing(result)
+
+  guidance = "{landmark(story, flask)}{overlap(story, number, flask)}"
+  ["Advised flask {number} {flask_summary(story, flask)}{guidance}"]
+    + flask_particulars(story, detail, flask)
+}
+
 // Places an advised change among the things that she can listen for. She may take those as her cue,
 // so they're of the sample where she has to begin the swap.
 fn landmark(story: Story, flask: Flask) -> Text {
   if flask.ended_by is none { return "" }
-  verb = if flask.due == flask.until { "comes" } else { "is due" }
+  verb = if flask.is_delayed() { "is due" } else { "comes" }
   number = story.events.count(event => event.at <= flask.due)
   " The change {verb} after event {number}, at {degrees(story.samples[flask.due].thermometer)}."
 }
@@ -76,8 +84,14 @@ fn promise(story: Story, advised: [Flask], at: Size) -> Text {
 
 fn comparison(story: Story, hers: [Flask], liquid: Size) -> Text {
   amount = advice.recovered(hers, liquid, story.purity)
-  var told = " Your flasks recover {if amount == 0 { "none" } else { volume(amount) }}."
+  recovered = if amount == 0 { "none" } else { volume(amount) }
+  " Your flasks recover {recovered}.{near_misses_of_purity(story, hers, liquid)}"
+}
+
+// The purity has to be really reached, so the share that she hears may seem to be enough.
+fn near_misses_of_purity(story: Story, hers: [Flask], liquid: Size) -> Text {
   limit = chosen_purity(story)
+  var told = ""
   for index, flask in hers {
     part = flask.contents[liquid]
     if not advice.is_pure(part, flask.held, story.purity)

@@ -139,9 +139,9 @@ test "swaps don't overlap if their times are spoken alike, and hers are never sa
   expect story.samples[second].time < story.samples[second + 1].time < 2500ms
   for due in 1..=second + 1 {
     next = Flask { ..flask, from: second + 1, due }
-    expect tell_flask(story, :short, :advised, 2, next)[0].ends_with(" flasks ready.")
+    expect tell_advised_flask(story, :short, 2, next)[0].ends_with(" flasks ready.")
       == (due < second)
-    expect not tell_flask(story, :short, :hers, 2, next)[0].contains(" flasks ready")
+    expect not tell_flask(story, :short, 2, next)[0].contains(" flasks ready")
   }
 }
 
