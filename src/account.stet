@@ -37,7 +37,7 @@ pub fn answer(
   detail: Detail,
   event: Int?,
   changes: [Change],
-  delay: Duration = 0s,
+  delay: Duration,
   advise: Bool = false,
 ) -> List<Text> {
   claim if succeeds {

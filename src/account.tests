@@ -33,10 +33,8 @@ fn expect_speakable(line: Str) {
 
 test "every line can be spoken" (experiment: Experiment, changes: List<Change>) {
   story = story_of(experiment.setup())
-  possible = without_missing_events(story, changes)
-  for line in tell(story, :stages) + tell_flasks(story, :stages, flasks.collect(story, possible)) {
-    expect_speakable(line)
-  }
+  hers = flasks.collect(story, without_missing_events(story, changes), 0s)
+  for line in tell(story, :stages) + tell_flasks(story, :stages, hers) { expect_speakable(line) }
 }
 
 type BandTenths = Int where 1 <= it <= 50

@@ -147,7 +147,7 @@ pub spec fn holds_its_drops(story: Story, flask: Flask) -> Bool {
 
 // Makes the changes in the order that their moments come, whatever order they're given in. Each
 // waits for the delay from its own moment.
-pub fn collect(story: Story, changes: [Change], delay: Duration = 0s) -> Collection {
+pub fn collect(story: Story, changes: [Change], delay: Duration) -> Collection {
   // The flasks and the pot together hold just what was poured in, of each liquid.
   claim if succeeds {
     every at, liquid in story.setup.liquids {

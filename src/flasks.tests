@@ -13,18 +13,18 @@ fn story_of(setup: Setup) -> Story {
 fn Flask.share(self, liquid: Int) -> F64 { F64(@contents[liquid]) / F64(@contents.sum()) }
 
 test "with no change, one flask collects everything" {
-  collection = collect(story_of(samples.benzene_toluene()), [])
+  collection = collect(story_of(samples.benzene_toluene()), [], 0s)
   expect collection.flasks.size == 1 and collection.missed == []
   expect units.volume(collection.flasks[0].contents.sum()) == "95 milliliters"
 }
 
 test "changes are made at the first drop that meets them, in the order of time" {
   story = story_of(samples.benzene_toluene())
-  flasks = collect(story, [
-    :at_time(40m),
-    :at_temperature(90 * degree),
-    :at_volume(10 * milliliter),
-  ]).flasks
+  flasks = collect(
+    story,
+    [:at_time(40m), :at_temperature(90 * degree), :at_volume(10 * milliliter)],
+    0s,
+  ).flasks
   expect flasks.map(flask => flask.ended_by)
     == [:at_volume(10 * milliliter), :at_temperature(90 * degree), :at_time(40m), none]
   expect flasks[0].until == 20
@@ -45,37 +45,35 @@ test "the last numbers of the account are reached, and anything beyond them is m
     :at_time(end + 1s),
     :at_volume(95_001 * units.microliter),
   ]
-  collection = collect(story, reached + beyond)
+  collection = collect(story, reached + beyond, 0s)
   expect collection.flasks.size == 4
   expect collection.missed == beyond.map(change => Missed { change, was_due: false })
 }
 
 test "a change at the start, or at the moment of another, leaves a flask empty" {
   changes: List<Change> = [:at_temperature(0), :at_event(4), :at_event(4)]
-  flasks = collect(story_of(samples.benzene_toluene()), changes).flasks
+  flasks = collect(story_of(samples.benzene_toluene()), changes, 0s).flasks
   expect flasks.map(flask => flask.contents.sum() == 0) == [true, false, true, false]
 }
 
 test "a small volume isn't reached before the first drop of a large run" {
   var setup = samples.benzene_toluene()
   setup.liquids[0].volume = 2000 * milliliter
-  expect collect(story_of(setup), [:at_volume(units.microliter)]).flasks[0].until == 1
+  expect collect(story_of(setup), [:at_volume(units.microliter)], 0s).flasks[0].until == 1
 }
 
 test "a volume that is a whole number of steps is reached at that step" (experiment: Experiment) {
   story = story_of(experiment.setup())
   step = story.setup.liquids.sum(liquid => Int(liquid.volume)) / 200
   changes = List.filled_by(190, at => Change.at_volume((at + 1) * step))
-  collection = collect(story, changes)
+  collection = collect(story, changes, 0s)
   expect collection.missed == []
   for at, flask in collection.flasks[..190] { expect flask.until == at + 1 }
 }
 
 test "a change at an event that doesn't exist is refused" {
-  expect collect(story_of(samples.benzene_toluene()), [:at_event(each(0, 9))]) fails NoSuchEvent {
-    last: 8,
-    ..,
-  }
+  story = story_of(samples.benzene_toluene())
+  expect collect(story, [:at_event(each(0, 9))], 0s) fails NoSuchEvent { last: 8, .. }
 }
 
 test "changing at the changes of purity gives pure flasks, and loses nothing" (
@@ -87,7 +85,7 @@ test "changing at the changes of purity gives pure flasks, and loses nothing" (
     if event.kind is :turns_pure(_) | :turns_impure(_) { changes.push(:at_event(index + 1)) }
   }
 
-  flasks = collect(story, changes).flasks
+  flasks = collect(story, changes, 0s).flasks
   for flask in flasks {
     some(:at_event(number)) = flask.ended_by else continue
     :turns_impure(liquid) = story.events[number - 1].kind else continue
@@ -122,7 +120,7 @@ fn quick_story() -> Story {
 
 test "with no delay, a change is made at its own step, among others of the same second" {
   changes = List.filled_by(190, at => Change.at_volume((at + 1) * milliliter / 2))
-  for at, flask in collect(quick_story(), changes).flasks[..190] {
+  for at, flask in collect(quick_story(), changes, 0s).flasks[..190] {
     expect flask.due == flask.until == at + 1
   }
 }
@@ -167,7 +165,7 @@ test "each change waits from its own due step, until the first that's late enoug
 
   // This takes the changes as they're made with no delay, and walks on from each.
   var expected = List<(Change?, Size, Size)>(), too_late = 0
-  for flask in collect(story, changes).flasks {
+  for flask in collect(story, changes, 0s).flasks {
     if flask.ended_by is none { continue }
     var at = flask.until
     while at <= last and spoken_seconds(story, at) < spoken_seconds(story, flask.until) + seconds {

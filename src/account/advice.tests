@@ -68,7 +68,7 @@ test "her changes, band and hold don't affect the advised totals" (
   steadiness = Steadiness { band: tenths * 100, hold: 1s * seconds }
   story = Story.new(experiment.setup(), steadiness, 95, steps_per_percent: 2)
   expect heard_changes(
-    answer(story, :short, none, without_missing_events(story, changes), advise: true)
+    answer(story, :short, none, without_missing_events(story, changes), 0s, advise: true)
   ) == heard_changes(tell_advice(story_of(experiment.setup()), :short, 0s, none))
 }
 
@@ -83,7 +83,7 @@ test "an advised change is placed where its total is reached, and I'm told to go
   changes = heard_changes(lines)
   expect lines[0].contains(" Go by the totals ") != changes.is_empty()
 
-  prompt = flasks.collect(story, changes).flasks
+  prompt = flasks.collect(story, changes, 0s).flasks
   for index in 0..changes.size {
     reached = prompt[index].until
     verb = if delay == 0s { "comes" } else { "is due" }
@@ -97,7 +97,7 @@ test "an advised change is placed where its total is reached, and I'm told to go
 
 test "a change on an event's own step comes after the last event there" {
   story = story_of(samples.benzene_toluene())
-  filled = flasks.collect(story, [:at_event(1), :at_event(4)]).flasks
+  filled = flasks.collect(story, [:at_event(1), :at_event(4)], 0s).flasks
   expect filled.map(flask => landmark(story, flask).cut(',').0 + "")
     == [" The change comes after event 2", " The change comes after event 4", ""]
   sooner = filled[1].until - 1
@@ -147,8 +147,9 @@ test "swaps don't overlap if their times are spoken alike, and hers are never sa
 
 test "her flasks are compared if she asked for any change, even one that's missed" {
   story = story_of(samples.benzene_toluene())
-  expect not answer(story, :short, none, [], advise: true).any(line => line.contains("Your flask"))
-  told = answer(story, :short, none, [:at_time(9h)], advise: true)
+  expect not answer(story, :short, none, [], 0s, advise: true)
+    .any(line => line.contains("Your flask"))
+  told = answer(story, :short, none, [:at_time(9h)], 0s, advise: true)
   expect told.last_items(2).all(line => line.ends_with(" milliliters. Your flasks recover none."))
 }
 
@@ -174,7 +175,7 @@ test "she may do better than the advice, between spoken totals" {
   var setup = samples.benzene_toluene()
   for edit liquid in setup.liquids { liquid.volume /= 10 }
   story = Story.new(setup, usual, 95, steps_per_percent: 10)
-  told = answer(story, :short, 1, [:at_volume(3640 * units.microliter)], advise: true)
+  told = answer(story, :short, 1, [:at_volume(3640 * units.microliter)], 0s, advise: true)
   expect told[told.size - 2].ends_with(
     "benzene, which is 3.4 milliliters. Your flasks recover 3.5 milliliters."
   )

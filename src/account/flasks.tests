@@ -8,7 +8,7 @@ test "I hear when each flask was changed and what it holds, or that the moment n
   story = story_of(experiment.setup())
   end = story.samples[story.samples.size - 1]
   times = marks.map(mark => (end.time / 100 * mark).round_down(1s) + 1s).sorted()
-  lines = answer(story, :short, none, times.reversed().map(time => Change.at_time(time)))
+  lines = answer(story, :short, none, times.reversed().map(time => Change.at_time(time)), 0s)
   flask_lines = lines.filter(line => line.starts_with("Flask "))
   expect lines.count(line => line.starts_with("The run ends before the clock reaches "))
     == times.count(time => end.time < time - 500ms)
@@ -36,7 +36,7 @@ test "I hear when each flask was changed and what it holds, or that the moment n
 
 test "a flask is told with its own change, and the readings of its own drops" {
   story = story_of(samples.benzene_toluene())
-  collection = flasks.collect(story, [:at_temperature(90_100), :at_time(2h + 1s)])
+  collection = flasks.collect(story, [:at_temperature(90_100), :at_time(2h + 1s)], 0s)
   lines = tell_flasks(story, :full, collection)
   expect lines[0]
     == "The run ends before the clock reaches 2 hours 1 second, so that flask change is not made."
@@ -57,7 +57,7 @@ test "I'm never just told that the run fell short of a number that I heard it re
   var setup = experiment.setup()
   setup.liquids[0].volume = poured * units.microliter
   story = story_of(setup)
-  [.., ending, flask, _] = answer(story, :short, none, []) else panic("they're always told")
+  [.., ending, flask, _] = answer(story, :short, none, [], 0s) else panic("they're always told")
   time = listener.time(listener.between(ending, " comes at ", "."))
   reading = listener.thousandths(listener.between(ending, " turned off at ", ","))
   expect missed_lines(story, [:at_time(time), :at_temperature(reading)]) == []
@@ -73,7 +73,7 @@ test "I'm never just told that the run fell short of a number that I heard it re
 }
 
 fn missed_lines(story: Story, changes: [Change]) -> List<Text> {
-  tell_flasks(story, :short, flasks.collect(story, changes))
+  tell_flasks(story, :short, flasks.collect(story, changes, 0s))
     .filter(line => line.starts_with("The run ends before "))
 }
 
@@ -129,7 +129,7 @@ test "by the times that I hear, no flask is changed before my delay is over, and
   for line in lines[told.size..] { expect_speakable(line) }
 
   // Each flask is due just when it's changed with no delay, as long as there's time for it.
-  prompt = answer(story, detail, none, changes).filter(line => line.contains(" is changed "))
+  prompt = answer(story, detail, none, changes, 0s).filter(line => line.contains(" is changed "))
   delayed = lines.filter(line => line.contains(" is changed "))
   expect delayed.map(line => heard_time(line, "due"))
     == prompt
