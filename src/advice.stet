@@ -123,21 +123,18 @@ fn delayed(story: Story, totals: [Volume?], delay: Duration) -> List<Volume?> {
   proved require totals.size == story.samples.size
   claim result.size == totals.size
   claim every at, landed in result {
-    landed is none or any due, total in totals {
-      total == landed and flasks.end_of_wait(story, due, delay) == at
-    }
+    landed is none
+      or any due, total in totals { total == landed and flasks.made_at(story, due, delay) == at }
   }
 
   claim every due, total in totals {
-    at = flasks.end_of_wait(story, due, delay)
+    at = flasks.made_at(story, due, delay)
     if total is not none and at < result.size { result[at] is not none }
   }
 
   var landed = List<Volume?>.filled(totals.size, none)
   for due, total in reverse totals {
-    if total is not none and flasks.after_delay(story, due, delay) is some(at) {
-      landed[at] = total
-    }
+    if total is not none and flasks.find_made(story, due, delay) is some(at) { landed[at] = total }
   }
 
   landed

@@ -6,7 +6,7 @@ import ./story { Story }
 import ./units { degree, max_volume, microliter, milliliter }
 
 fn flask_of(contents: [Volume]) -> Flask {
-  Flask { from: 0, until: 1, due: 1, contents, held: contents.sum(), ended_by: none }
+  Flask { from: 0, until: 1, contents, held: contents.sum(), ended_by: none }
 }
 
 test "a flask recovers a liquid from exactly the purity up, however large it is" {
@@ -46,7 +46,7 @@ fn stops_by_trial(story: Story, delay: Duration) -> List<(Size, Volume)> {
   changes = every_spoken_total(story).map(total => Change.at_volume(total))
   var stops = List<(Size, Volume)>()
   for flask in flasks.collect(story, changes, delay).flasks {
-    if flask.ended_by is some(:at_volume(total)) and flask.from < flask.until {
+    if flask.ended_by?.change is some(:at_volume(total)) and flask.from < flask.until {
       stops.push((flask.until, total))
     }
   }

@@ -1,4 +1,5 @@
-// Works out what the student's flask changes collect.
+// Works out what the student's flask changes collect. A change is *due* at the first sample that
+// has what it waits for, and is *made* at the first one from there at which her delay is over.
 import ./story { Story }
 import ./units { Temperature, Volume }
 
@@ -9,21 +10,23 @@ pub type Change =
   | at_time(Duration)
   | at_volume(Volume)
 
+// A change that's made, with the samples at which it's due and made.
+pub data Swap { change: Change, due: Size, made: Size }
+
+// Any delay puts a change at a later sample than the one where it's due.
+pub fn Swap.is_delayed(self) -> Bool { @made != @due }
+
+// A change that isn't made. If it was due, the run ended before the delay was over.
+pub data Missed { change: Change, was_due: Bool }
+
 // A flask gets the drop of the sample `from`, but not that of `until`.
 pub data Flask {
   from: Size,
   until: Size,
-  due: Size,               // where its change was due, which is `until` unless there's a delay
   contents: List<Volume>,  // for each liquid
   held: Volume,            // all the contents together
-  ended_by: Change?,       // none for the flask that's there when the heat is turned off
+  ended_by: Swap?,         // none for the flask that's there when the heat is turned off
 }
-
-// Any delay puts a change at a later sample than the one where it's due.
-pub fn Flask.is_delayed(self) -> Bool { @until != @due }
-
-// A change that isn't made. If it was due, the run ended before the delay was over.
-pub data Missed { change: Change, was_due: Bool }
 
 pub data Collection { flasks: List<Flask>, missed: List<Missed> }
 
@@ -49,7 +52,7 @@ pub spec fn is_first_due(story: Story, change: Change, at: Int) -> Bool {
 }
 
 // The first sample at which a change is due, or the number of samples if there's none.
-pub spec fn moment(story: Story, change: Change) -> Int {
+pub spec fn due_at(story: Story, change: Change) -> Int {
   opaque
 
   claim (result == story.samples.size and is_never_due(story, change))
@@ -61,31 +64,28 @@ pub spec fn moment(story: Story, change: Change) -> Int {
 
 // Whether the delay is over at the sample `at`, by the spoken times, for a change that was due at
 // the sample `due`.
-pub spec fn has_waited(story: Story, due: Int, delay: Duration, at: Int) -> Bool {
+pub spec fn is_delay_over(story: Story, due: Int, delay: Duration, at: Int) -> Bool {
   0 <= due <= at < story.samples.size
     and units.to_second(story.samples[at].time) - units.to_second(story.samples[due].time) >= delay
 }
 
-// The first sample at which the delay is over, or the number of samples if there's none.
-pub spec fn end_of_wait(story: Story, due: Int, delay: Duration) -> Int {
+// The sample at which a change is made, if it's due at the sample `due`. This is the number of
+// samples if the run ends first.
+pub spec fn made_at(story: Story, due: Int, delay: Duration) -> Int {
   opaque
 
-  claim result == story.samples.size or has_waited(story, due, delay, result)
-  claim every earlier in 0..result { not has_waited(story, due, delay, earlier) }
+  claim result == story.samples.size or is_delay_over(story, due, delay, result)
+  claim every earlier in 0..result { not is_delay_over(story, due, delay, earlier) }
 
-  range_list(0, story.samples.size).find_where(at => has_waited(story, due, delay, at))
+  range_list(0, story.samples.size).find_where(at => is_delay_over(story, due, delay, at))
     else story.samples.size
-}
-
-// The sample at which a change is made, or the number of samples if there's none.
-pub spec fn made_at(story: Story, change: Change, delay: Duration) -> Int {
-  end_of_wait(story, moment(story, change), delay)
 }
 
 // Whether every change is made, and each is due at a later sample than the one before it.
 pub spec fn come_in_order(story: Story, changes: [Change], delay: Duration) -> Bool {
-  (every change in changes { made_at(story, change, delay) < story.samples.size })
-    and every at in 1..changes.size { moment(story, changes[at - 1]) < moment(story, changes[at]) }
+  (every change in changes {
+    made_at(story, due_at(story, change), delay) < story.samples.size
+  }) and every at in 1..changes.size { due_at(story, changes[at - 1]) < due_at(story, changes[at]) }
 }
 
 spec fn is_never_due(story: Story, change: Change) -> Bool {
@@ -97,7 +97,7 @@ spec fn names_no_event(story: Story, change: Change) -> Bool {
 }
 
 spec fn times_made(flasks: [Flask], change: Change) -> Int {
-  flasks.count(flask => flask.ended_by == some(change))
+  flasks.count(flask => flask.ended_by is some(swap) and swap.change == change)
 }
 
 spec fn times_missed(missed: [Missed], change: Change) -> Int {
@@ -105,13 +105,13 @@ spec fn times_missed(missed: [Missed], change: Change) -> Int {
 }
 
 spec fn ends_on_time(story: Story, flask: Flask, delay: Duration) -> Bool {
-  change = flask.ended_by else return flask.until == story.samples.size - 1
-  is_first_due(story, change, flask.due) and flask.until == end_of_wait(story, flask.due, delay)
+  swap = flask.ended_by else return flask.until == story.samples.size - 1
+  flask.until == swap.made and is_on_time(story, swap, delay)
 }
 
 spec fn is_rightly_missed(story: Story, missed: Missed, delay: Duration) -> Bool {
   missed.was_due != is_never_due(story, missed.change)
-    and made_at(story, missed.change, delay) == story.samples.size
+    and made_at(story, due_at(story, missed.change), delay) == story.samples.size
 }
 
 // Whether one change waits for less than another of its own kind.
@@ -126,7 +126,9 @@ spec fn is_sooner(one: Change, other: Change) -> Bool {
 }
 
 spec fn ends_sooner(one: Flask, other: Flask) -> Bool {
-  one.ended_by is some(first) and other.ended_by is some(second) and is_sooner(first, second)
+  one.ended_by is some(first)
+    and other.ended_by is some(second)
+    and is_sooner(first.change, second.change)
 }
 
 pub spec fn take_turns(flasks: [Flask]) -> Bool {
@@ -145,8 +147,8 @@ pub spec fn holds_its_drops(story: Story, flask: Flask) -> Bool {
     }
 }
 
-// Makes the changes in the order that their moments come, whatever order they're given in. Each
-// waits for the delay from its own moment.
+// Makes the changes in the order that they're due, whatever order they're given in. Each waits for
+// the delay from its own due sample.
 pub fn collect(story: Story, changes: [Change], delay: Duration) -> Collection {
   // The flasks and the pot together hold just what was poured in, of each liquid.
   claim if succeeds {
@@ -164,7 +166,7 @@ pub fn collect(story: Story, changes: [Change], delay: Duration) -> Collection {
     }
   }
 
-  // A change is made as soon as the delay is over, counting from the first moment that it's due.
+  // A change is made as soon as the delay is over, counting from where it's first due.
   // It's missed only if it's never due, or if the run ends first.
   claim if succeeds {
     every flask in result.flasks { ends_on_time(story, flask, delay) }
@@ -177,9 +179,9 @@ pub fn collect(story: Story, changes: [Change], delay: Duration) -> Collection {
   // By the spoken times, no flask is changed sooner than the delay after it's due.
   claim if succeeds {
     every flask in result.flasks {
-      if flask.ended_by is not none {
+      if flask.ended_by is some(swap) {
         units.to_second(story.samples[flask.until].time)
-          >= units.to_second(story.samples[flask.due].time) + delay
+          >= units.to_second(story.samples[swap.due].time) + delay
       }
     }
   }
@@ -187,8 +189,9 @@ pub fn collect(story: Story, changes: [Change], delay: Duration) -> Collection {
   // With no delay, a change is made at the very sample where it's due, even if others are spoken as
   // the same second, and is missed only if it's never due.
   claim if succeeds and delay == 0s {
-    (every flask in result.flasks { flask.until == flask.due })
-      and every one in result.missed { not one.was_due }
+    (every flask in result.flasks {
+      if flask.ended_by is some(swap) { flask.until == swap.due }
+    }) and every one in result.missed { not one.was_due }
   }
 
   // She never hears of a later event, reading, time or total before an earlier one.
@@ -200,8 +203,9 @@ pub fn collect(story: Story, changes: [Change], delay: Duration) -> Collection {
 
   // Changes that are given in the order that they come are all made, in that order.
   claim if succeeds and come_in_order(story, changes, delay) {
-    result.flasks.size == changes.size + 1
-      and every at, change in changes { result.flasks[at].until == made_at(story, change, delay) }
+    result.flasks.size == changes.size + 1 and every at, change in changes {
+      result.flasks[at].until == made_at(story, due_at(story, change), delay)
+    }
   }
 
   // Every flask but the last is ended by one of the changes.
@@ -209,9 +213,9 @@ pub fn collect(story: Story, changes: [Change], delay: Duration) -> Collection {
     result.flasks.size > 0
       and result.flasks[result.flasks.size - 1].until == story.samples.size - 1
       and every flask in result.flasks[..result.flasks.size - 1] {
-        flask.ended_by is some(change)
-          and changes.has(change)
-          and flask.until == made_at(story, change, delay)
+        flask.ended_by is some(swap)
+          and changes.has(swap.change)
+          and flask.until == made_at(story, due_at(story, swap.change), delay)
       }
   }
 
@@ -233,29 +237,24 @@ pub fn collect(story: Story, changes: [Change], delay: Duration) -> Collection {
 
     invariant flasks.size == index and take_turns(flasks)
     invariant from == if index == 0 { 0 } else { swaps[index - 1].made }
-    invariant every at, flask in flasks { flask.ended_by == some(swaps[at].change) }
     invariant every at, flask in flasks {
-      flask.until == swaps[at].made and flask.due == swaps[at].due
+      flask.ended_by == some(swaps[at]) and flask.until == swaps[at].made
     }
 
     invariant index == 0 or from == flasks[index - 1].until
 
-    flasks.push(fill(story, from, swap.due, swap.made, swap.change))
+    flasks.push(fill(story, from, swap.made, swap))
     from = swap.made
   }
 
-  last = story.samples.size - 1
-  flasks.push(fill(story, from, last, last, none))
+  flasks.push(fill(story, from, story.samples.size - 1, none))
   Collection { flasks, missed }
 }
 
-fn fill(story: Story, from: Size, due: Size, until: Size, ended_by: Change?) -> Flask {
+fn fill(story: Story, from: Size, until: Size, ended_by: Swap?) -> Flask {
   contents = story.collected(from, until)
-  Flask { from, until, due, held: contents.sum(), contents, ended_by }
+  Flask { from, until, held: contents.sum(), contents, ended_by }
 }
-
-// A change that will be made, with the samples at which it's due and made.
-data Swap { change: Change, due: Size, made: Size }
 
 // The changes that will be made, in that order, and those that won't, in the order given.
 data Schedule { swaps: List<Swap>, missed: List<Missed> }
@@ -266,7 +265,7 @@ spec fn times_swapped(swaps: [Swap], change: Change) -> Int {
 
 spec fn is_on_time(story: Story, swap: Swap, delay: Duration) -> Bool {
   is_first_due(story, swap.change, swap.due)
-    and swap.made == end_of_wait(story, swap.due, delay) < story.samples.size
+    and swap.made == made_at(story, swap.due, delay) < story.samples.size
 }
 
 fn schedule(story: Story, changes: [Change], delay: Duration) -> Schedule {
@@ -297,17 +296,17 @@ fn schedule(story: Story, changes: [Change], delay: Duration) -> Schedule {
 
   claim if succeeds and come_in_order(story, changes, delay) {
     result.swaps.size == changes.size
-      and every at, change in changes { result.swaps[at].due == moment(story, change) }
+      and every at, change in changes { result.swaps[at].due == due_at(story, change) }
   }
 
   var swaps = List<Swap>(), missed = List<Missed>()
   for index, change in changes {
     invariant if come_in_order(story, changes, delay) {
-      swaps.size == index and every at, swap in swaps { swap.due == moment(story, changes[at]) }
+      swaps.size == index and every at, swap in swaps { swap.due == due_at(story, changes[at]) }
     }
 
-    first_due = moment_of(story, change)
-    if first_due is some(due) and after_delay(story, due, delay) is some(made) {
+    first_due = find_due(story, change)
+    if first_due is some(due) and find_made(story, due, delay) is some(made) {
       swaps.push(Swap { change, due, made })
     } else {
       missed.push(Missed { change, was_due: first_due is not none })
@@ -343,7 +342,7 @@ fn rank(change: Change) -> (Int, Int) {
 
 // The first sample at which a change is due. The thermometer and the clock are read as they're
 // spoken, so that a number from the account is always reached.
-fn moment_of(story: Story, change: Change) -> Size? {
+fn find_due(story: Story, change: Change) -> Size? {
   claim fails == names_no_event(story, change)
   claim if succeeds {
     if result is some(at) { is_first_due(story, change, at) } else { is_never_due(story, change) }
@@ -369,11 +368,11 @@ fn moment_of(story: Story, change: Change) -> Size? {
 
 // The sample at which a change is made, if it's due at the sample `due` and the run lasts that
 // long.
-pub fn after_delay(story: Story, due: Size, delay: Duration) -> Size? {
+pub fn find_made(story: Story, due: Size, delay: Duration) -> Size? {
   claim if result is some(at) {
-    at == end_of_wait(story, due, delay) < story.samples.size
+    at == made_at(story, due, delay) < story.samples.size
   } else {
-    end_of_wait(story, due, delay) == story.samples.size
+    made_at(story, due, delay) == story.samples.size
   }
 
   start = units.to_second(story.samples[due].time)

@@ -25,7 +25,7 @@ test "changes are made at the first drop that meets them, in the order of time" 
     [:at_time(40m), :at_temperature(90 * degree), :at_volume(10 * milliliter)],
     0s,
   ).flasks
-  expect flasks.map(flask => flask.ended_by)
+  expect flasks.map(flask => flask.ended_by?.change)
     == [:at_volume(10 * milliliter), :at_temperature(90 * degree), :at_time(40m), none]
   expect flasks[0].until == 20
   expect story.samples[flasks[1].until - 1].thermometer
@@ -87,7 +87,7 @@ test "changing at the changes of purity gives pure flasks, and loses nothing" (
 
   flasks = collect(story, changes, 0s).flasks
   for flask in flasks {
-    some(:at_event(number)) = flask.ended_by else continue
+    some(:at_event(number)) = flask.ended_by?.change else continue
     :turns_impure(liquid) = story.events[number - 1].kind else continue
     if flask.until == 1 {
       // Only the first drop was pure, and the flask gets all of the first step.
@@ -121,7 +121,8 @@ fn quick_story() -> Story {
 test "with no delay, a change is made at its own step, among others of the same second" {
   changes = List.filled_by(190, at => Change.at_volume((at + 1) * milliliter / 2))
   for at, flask in collect(quick_story(), changes, 0s).flasks[..190] {
-    expect flask.due == flask.until == at + 1
+    expect flask.ended_by == Swap { change: changes[at], due: at + 1, made: at + 1 }
+    expect flask.until == at + 1
   }
 }
 
@@ -129,7 +130,9 @@ test "changes that land on one step keep the order that they were due in" {
   story = quick_story()
   sooner = Change.at_volume(story.collected(0, story.events[3].at - 1).sum())
   [first, second, _] = collect(story, [:at_event(4), sooner], 5s).flasks else panic("both are made")
-  expect first.ended_by == sooner and first.due + 1 == second.due
+  due = story.events[3].at
+  expect first.ended_by == Swap { change: sooner, due: due - 1, made: first.until }
+  expect second.ended_by?.due == due
   expect first.until == second.until and first.held > 0 and second.held == 0
 }
 
@@ -164,19 +167,22 @@ test "each change waits from its own due step, until the first that's late enoug
   ])
 
   // This takes the changes as they're made with no delay, and walks on from each.
-  var expected = List<(Change?, Size, Size)>(), too_late = 0
+  var expected = List<(Swap?, Size)>(), too_late = 0
   for flask in collect(story, changes, 0s).flasks {
-    if flask.ended_by is none { continue }
+    change = flask.ended_by?.change else continue
     var at = flask.until
     while at <= last and spoken_seconds(story, at) < spoken_seconds(story, flask.until) + seconds {
       at += 1
     }
 
-    if at <= last { expected.push((flask.ended_by, flask.until, at)) } else { too_late += 1 }
+    if at <= last {
+      expected.push((Swap { change, due: flask.until, made: at }, at))
+    } else {
+      too_late += 1
+    }
   }
 
   delayed = collect(story, changes, 1s * seconds)
-  expect delayed.flasks.map(flask => (flask.ended_by, flask.due, flask.until))
-    == expected + [(none, last, last)]
+  expect delayed.flasks.map(flask => (flask.ended_by, flask.until)) == expected + [(none, last)]
   expect delayed.missed.count(one => one.was_due) == too_late
 }

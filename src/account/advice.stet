@@ -56,16 +56,17 @@ fn tell_advised_flask(story: Story, detail: Detail, number: Int, flask: Flask) -
 // Places an advised change among the things that she can listen for. She may take those as her cue,
 // so they're of the sample where she has to begin the swap.
 fn landmark(story: Story, flask: Flask) -> Text {
-  if flask.ended_by is none { return "" }
-  verb = if flask.is_delayed() { "is due" } else { "comes" }
-  number = story.events.count(event => event.at <= flask.due)
-  " The change {verb} after event {number}, at {degrees(story.samples[flask.due].thermometer)}."
+  swap = flask.ended_by else return ""
+  verb = if swap.is_delayed() { "is due" } else { "comes" }
+  number = story.events.count(event => event.at <= swap.due)
+  " The change {verb} after event {number}, at {degrees(story.samples[swap.due].thermometer)}."
 }
 
 // Warns of a swap that has to begin before the last one is over. That one ends where this flask
-// takes over, so neither the first flask nor the one that stays is ever due sooner.
+// takes over, so the first flask is never due sooner.
 fn overlap(story: Story, number: Int, flask: Flask) -> Text {
-  due = units.to_second(story.samples[flask.due].time)
+  swap = flask.ended_by else return ""
+  due = units.to_second(story.samples[swap.due].time)
   if due >= units.to_second(story.samples[flask.from].time) { return "" }
   " That is before advised flask {number - 1} is changed, so have two empty flasks ready."
 }

@@ -95,15 +95,20 @@ test "an advised change is placed where its total is reached, and I'm told to go
   }
 }
 
+// This flask, with its change due and made at other samples.
+fn swapped(flask: Flask, due: Size, made: Size) -> Flask {
+  swap = flask.ended_by else panic("it's changed")
+  Flask { ..flask, until: made, ended_by: flasks.Swap { ..swap, due, made } }
+}
+
 test "a change on an event's own step comes after the last event there" {
   story = story_of(samples.benzene_toluene())
   filled = flasks.collect(story, [:at_event(1), :at_event(4)], 0s).flasks
   expect filled.map(flask => landmark(story, flask).cut(',').0 + "")
     == [" The change comes after event 2", " The change comes after event 4", ""]
-  sooner = filled[1].until - 1
-  expect landmark(story, Flask { ..filled[1], due: sooner, until: sooner })
-    .contains(" comes after event 3,")
-  expect landmark(story, Flask { ..filled[1], due: sooner }).contains(" is due after event 3,")
+  made = filled[1].until
+  expect landmark(story, swapped(filled[1], made - 1, made - 1)).contains(" comes after event 3,")
+  expect landmark(story, swapped(filled[1], made - 1, made)).contains(" is due after event 3,")
 }
 
 test "I'm told to have two flasks ready just where I hear that two advised swaps overlap" (
@@ -138,7 +143,7 @@ test "swaps don't overlap if their times are spoken alike, and hers are never sa
   second = story.samples.find_where(sample => sample.time >= 1500ms) else panic("it runs on")
   expect story.samples[second].time < story.samples[second + 1].time < 2500ms
   for due in 1..=second + 1 {
-    next = Flask { ..flask, from: second + 1, due }
+    next = Flask { ..swapped(flask, due, flask.until), from: second + 1 }
     expect tell_advised_flask(story, :short, 2, next)[0].ends_with(" flasks ready.")
       == (due < second)
     expect not tell_flask(story, :short, 2, next)[0].contains(" flasks ready")
@@ -158,7 +163,6 @@ test "each flask that's spoken as the purity but is below it is named, and no ot
     amounts => Flask {
       from: 0,
       until: 1,
-      due: 1,
       contents: amounts.map(amount => amount * units.microliter),
       held: amounts.sum() * units.microliter,
       ended_by: none,

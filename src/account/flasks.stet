@@ -24,14 +24,19 @@ fn flask_summary(story: Story, flask: Flask) -> Text {
 }
 
 fn ending(story: Story, flask: Flask) -> Text {
-  change = flask.ended_by else return "stays until the heat is turned off"
+  swap = flask.ended_by else return "stays until the heat is turned off"
 
   // A change by the clock would only repeat its time.
-  reason = if change is :at_time(_) { "" } else { ", when {cue(story, change, is_made: true)}" }
-  if flask.is_delayed() {
-    "is due {when(story, flask.due)}{reason}, and is changed {when(story, flask.until)}"
+  reason = if swap.change is :at_time(_) {
+    ""
   } else {
-    "is changed {when(story, flask.until)}{reason}"
+    ", when {cue(story, swap.change, is_made: true)}"
+  }
+
+  if swap.is_delayed() {
+    "is due {when(story, swap.due)}{reason}, and is changed {when(story, swap.made)}"
+  } else {
+    "is changed {when(story, swap.made)}{reason}"
   }
 }
 

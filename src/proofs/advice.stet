@@ -195,7 +195,8 @@ proof fn nothing_beats_the_plan(
   require are_best(plans, story.samples, totals, story.purity)
   require every at, lowest in totals {
     every total: Volume {
-      if is_spoken(total) and flasks.made_at(story, :at_volume(total), delay) == at {
+      if is_spoken(total)
+          and flasks.made_at(story, flasks.due_at(story, :at_volume(total)), delay) == at {
         lowest is not none
       }
     }
@@ -220,8 +221,10 @@ proof fn advice_recovers_the_plan(
   changes: List<Change>,
 ) {
   require are_best(plans, story.samples, totals, story.purity) and follows(plans, stops)
-  require changes.size == stops.size
-    and every index, stop in stops { flasks.made_at(story, changes[index], delay) == stop }
+  require changes.size == stops.size and every index, stop in stops {
+    flasks.made_at(story, flasks.due_at(story, changes[index]), delay) == stop
+  }
+
   claim if flasks.collect(story, changes, delay) returns advised {
     all_recovered(advised.flasks, story.purity) >= plans[0].recovered
   }
