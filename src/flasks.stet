@@ -33,147 +33,26 @@ pub data Flask {
 pub data Collection { flasks: List<Flask>, missed: List<Missed> }
 
 // Makes the changes in the order that they're due, whatever order they're given in. Each waits for
-// the delay from its own due sample.
+// the delay from its own due sample. The missed ones keep the order given.
 pub fn collect(story: Story, changes: [Change], delay: Duration) -> Collection {
-  // The flasks and the pot together hold just what was poured in, of each liquid.
-  claim if succeeds {
-    every at, liquid in story.setup.liquids {
-      caught(result.flasks, at) + story.samples[story.samples.size - 1].left[at] == liquid.volume
-    }
-  }
-
-  // Each change either starts a new flask or is reported as missed.
-  claim if succeeds { result.flasks.size - 1 + result.missed.size == changes.size }
-  claim if succeeds {
-    every change: Change {
-      times_made(result.flasks, change) + times_missed(result.missed, change)
-        == changes.count_of(change)
-    }
-  }
-
-  // A change is made as soon as the delay is over, counting from where it's first due.
-  // It's missed only if it's never due, or if the run ends first.
-  claim if succeeds {
-    every flask in result.flasks { ends_on_time(story, flask, delay) }
-  }
-
-  claim if succeeds {
-    every one in result.missed { is_rightly_missed(story, one, delay) }
-  }
-
-  // By the spoken times, no flask is changed sooner than the delay after it's due.
-  claim if succeeds {
-    every flask in result.flasks {
-      if flask.ended_by is some(swap) {
-        units.to_second(story.samples[flask.until].time)
-          >= units.to_second(story.samples[swap.due].time) + delay
-      }
-    }
-  }
-
-  // With no delay, a change is made at the very sample where it's due, even if others are spoken as
-  // the same second, and is missed only if it's never due.
-  claim if succeeds and delay == 0s {
-    (every flask in result.flasks {
-      if flask.ended_by is some(swap) { flask.until == swap.due }
-    }) and every one in result.missed { not one.was_due }
-  }
-
-  // She never hears of a later event, reading, time or total before an earlier one.
-  claim if succeeds {
-    every at, flask in result.flasks {
-      every earlier in 0..at { not ends_sooner(flask, result.flasks[earlier]) }
-    }
-  }
-
-  // Changes that are given in the order that they come are all made, in that order.
-  claim if succeeds and come_in_order(story, changes, delay) {
-    result.flasks.size == changes.size + 1 and every at, change in changes {
-      result.flasks[at].until == made_at(story, due_at(story, change), delay)
-    }
-  }
-
-  // Every flask but the last is ended by one of the changes.
-  claim if succeeds {
-    result.flasks.size > 0
-      and result.flasks[result.flasks.size - 1].until == story.samples.size - 1
-      and every flask in result.flasks[..result.flasks.size - 1] {
-        flask.ended_by is some(swap)
-          and changes.has(swap.change)
-          and flask.until == made_at(story, due_at(story, swap.change), delay)
-      }
-  }
-
-  // Each flask takes over from the one before it, and holds its own drops.
-  claim if succeeds { take_turns(result.flasks) }
-  claim if succeeds {
-    every flask in result.flasks { holds_its_drops(story, flask) }
-  }
-
-  // Only a change at an event that doesn't exist is refused.
+  // Only a change at an event that doesn't exist is refused. Each other is either made or missed.
   claim fails == changes.any(change => names_no_event(story, change))
+  claim if succeeds { result.accounts_for(changes) }
 
-  Schedule { swaps, missed } = schedule(story, changes, delay)
-  var flasks = List<Flask>(), from: Size = 0
-  for index, swap in swaps {
-    invariant every at, liquid in story.setup.liquids {
-      caught(flasks, at) + story.samples[from].left[at] == liquid.volume
-    }
+  // A change is made as soon as the delay is over, counting from where it's first due. It's missed
+  // only if it's never due, or if the run ends first.
+  claim if succeeds { result.is_on_time(story, delay) }
 
-    invariant flasks.size == index and take_turns(flasks)
-    invariant from == if index == 0 { 0 } else { swaps[index - 1].made }
-    invariant every at, flask in flasks {
-      flask.ended_by == some(swaps[at]) and flask.until == swaps[at].made
-    }
+  // However that's worked out, she always has her delay, and never waits if she asked for none.
+  claim if succeeds { result.respects(story, delay) }
 
-    invariant index == 0 or from == flasks[index - 1].until
+  // She never hears of a later event, reading, time or total before an earlier one. Changes that
+  // are given in the order that they come are all made, in that order.
+  claim if succeeds { result.goes_from_low_to_high() }
+  claim if succeeds and come_in_order(story, changes, delay) { result.follows(story, changes) }
 
-    flasks.push(fill(story, from, swap.made, swap))
-    from = swap.made
-  }
-
-  flasks.push(fill(story, from, story.samples.size - 1, none))
-  Collection { flasks, missed }
-}
-
-fn fill(story: Story, from: Size, until: Size, ended_by: Swap?) -> Flask {
-  contents = story.collected(from, until)
-  Flask { from, until, held: contents.sum(), contents, ended_by }
-}
-
-// The changes that will be made, in that order, and those that won't, in the order given.
-data Schedule { swaps: List<Swap>, missed: List<Missed> }
-
-fn schedule(story: Story, changes: [Change], delay: Duration) -> Schedule {
-  claim fails == changes.any(change => names_no_event(story, change))
-  claim if succeeds {
-    result.swaps.size + result.missed.size == changes.size
-      and (every at in 1..result.swaps.size { result.swaps[at - 1].made <= result.swaps[at].made })
-      and (every swap in result.swaps { is_on_time(story, swap, delay) })
-      and (every one in result.missed { is_rightly_missed(story, one, delay) })
-  }
-
-  claim if succeeds {
-    every change: Change {
-      times_swapped(result.swaps, change) + times_missed(result.missed, change)
-        == changes.count_of(change)
-    }
-  }
-
-  claim if succeeds {
-    every at, swap in result.swaps {
-      every earlier in 0..at { not is_sooner(swap.change, result.swaps[earlier].change) }
-    }
-  }
-
-  claim if succeeds {
-    every swap in result.swaps { changes.has(swap.change) }
-  }
-
-  claim if succeeds and come_in_order(story, changes, delay) {
-    result.swaps.size == changes.size
-      and every at, change in changes { result.swaps[at].due == due_at(story, change) }
-  }
+  // The flasks take turns, each holds its own drops, and no liquid is lost or invented.
+  claim if succeeds { are_filled(story, result.flasks) }
 
   var swaps = List<Swap>(), missed = List<Missed>()
   for index, change in changes {
@@ -192,7 +71,7 @@ fn schedule(story: Story, changes: [Change], delay: Duration) -> Schedule {
   spec unsorted = swaps
   swaps.sort_by(swap => (swap.due, rank(swap.change)))
   prove if come_in_order(story, changes, delay) { swaps == unsorted }
-  prove every swap in swaps { is_on_time(story, swap, delay) }
+  prove every swap in swaps { is_rightly_made(story, swap, delay) }
 
   // The clock never goes back, so a change that's due later is never made sooner.
   prove every at in 1..swaps.size { swaps[at - 1].made <= swaps[at].made }
@@ -203,7 +82,40 @@ fn schedule(story: Story, changes: [Change], delay: Duration) -> Schedule {
     }
   }
 
-  Schedule { swaps, missed }
+  prove every at, swap in swaps {
+    every earlier in 0..at { not is_sooner(swap.change, swaps[earlier].change) }
+  }
+
+  Collection { flasks: fill_all(story, swaps), missed }
+}
+
+// Fills a flask up to each swap, and one more up to the end of the run.
+fn fill_all(story: Story, swaps: [Swap]) -> List<Flask> {
+  proved require every at in 1..swaps.size { swaps[at - 1].made <= swaps[at].made }
+  claim swaps_of(result) == swaps and are_filled(story, result)
+
+  var flasks = List<Flask>(), from: Size = 0
+  for index, swap in swaps {
+    invariant add_up(story, flasks, from)
+    invariant flasks.size == index and take_turns(flasks) and swaps_of(flasks) == swaps[..index]
+    invariant from == if index == 0 { 0 } else { swaps[index - 1].made }
+    invariant every at, flask in flasks {
+      flask.ended_by == some(swaps[at]) and flask.until == swaps[at].made
+    }
+
+    invariant index == 0 or from == flasks[index - 1].until
+
+    flasks.push(fill(story, from, swap.made, swap))
+    from = swap.made
+  }
+
+  flasks.push(fill(story, from, story.samples.size - 1, none))
+  flasks
+}
+
+fn fill(story: Story, from: Size, until: Size, ended_by: Swap?) -> Flask {
+  contents = story.collected(from, until)
+  Flask { from, until, held: contents.sum(), contents, ended_by }
 }
 
 // Changes that are due at one sample go by their kind, and then by what they wait for.

@@ -1,16 +1,20 @@
-// The terms of the claims about flasks, in the order of the claims on `collect`.
+// The terms of the claims about flasks, in the order of those on `collect`.
 part of flasks
 
 spec fn names_no_event(story: Story, change: Change) -> Bool {
   change is :at_event(number) and not (1 <= number <= story.events.size)
 }
 
-spec fn times_made(flasks: [Flask], change: Change) -> Int {
-  flasks.count(flask => flask.ended_by is some(swap) and swap.change == change)
-}
+// The changes that ended these flasks.
+pub spec fn swaps_of(flasks: [Flask]) -> [Swap] { flasks.filter_map(flask => flask.ended_by) }
 
-spec fn times_missed(missed: [Missed], change: Change) -> Int {
-  missed.count(one => one.change == change)
+// Whether each change is made or missed as often as it was asked for, and no other is.
+spec fn Collection.accounts_for(self, changes: [Change]) -> Bool {
+  every change: Change {
+    swaps_of(@flasks).count(swap => swap.change == change)
+        + @missed.count(one => one.change == change)
+      == changes.count_of(change)
+  }
 }
 
 // Whether what a change waits for is so at the sample `at`.
@@ -64,19 +68,31 @@ pub spec fn made_at(story: Story, due: Int, delay: Duration) -> Int {
     else story.samples.size
 }
 
-spec fn is_on_time(story: Story, swap: Swap, delay: Duration) -> Bool {
+spec fn is_rightly_made(story: Story, swap: Swap, delay: Duration) -> Bool {
   is_first_due(story, swap.change, swap.due)
     and swap.made == made_at(story, swap.due, delay) < story.samples.size
-}
-
-spec fn ends_on_time(story: Story, flask: Flask, delay: Duration) -> Bool {
-  swap = flask.ended_by else return flask.until == story.samples.size - 1
-  flask.until == swap.made and is_on_time(story, swap, delay)
 }
 
 spec fn is_rightly_missed(story: Story, missed: Missed, delay: Duration) -> Bool {
   missed.was_due != is_never_due(story, missed.change)
     and made_at(story, due_at(story, missed.change), delay) == story.samples.size
+}
+
+spec fn Collection.is_on_time(self, story: Story, delay: Duration) -> Bool {
+  (every swap in swaps_of(@flasks) { is_rightly_made(story, swap, delay) })
+    and every one in @missed { is_rightly_missed(story, one, delay) }
+}
+
+// By the spoken times, no change is made sooner than the delay after it's due. With no delay, it's
+// made at the very sample where it's due, even if others are spoken as the same second, and is
+// missed only if it's never due.
+spec fn Collection.respects(self, story: Story, delay: Duration) -> Bool {
+  (every swap in swaps_of(@flasks) {
+    swap.due <= swap.made < story.samples.size
+      and units.to_second(story.samples[swap.made].time)
+        >= units.to_second(story.samples[swap.due].time) + delay
+      and (delay != 0s or swap.made == swap.due)
+  }) and every one in @missed { delay != 0s or not one.was_due }
 }
 
 // Whether one change waits for less than another of its own kind.
@@ -90,10 +106,11 @@ spec fn is_sooner(one: Change, other: Change) -> Bool {
   }
 }
 
-spec fn ends_sooner(one: Flask, other: Flask) -> Bool {
-  one.ended_by is some(first)
-    and other.ended_by is some(second)
-    and is_sooner(first.change, second.change)
+spec fn Collection.goes_from_low_to_high(self) -> Bool {
+  swaps = swaps_of(@flasks)
+  every at, swap in swaps {
+    every earlier in 0..at { not is_sooner(swap.change, swaps[earlier].change) }
+  }
 }
 
 // Whether every change is made, and each is due at a later sample than the one before it.
@@ -101,6 +118,22 @@ pub spec fn come_in_order(story: Story, changes: [Change], delay: Duration) -> B
   (every change in changes {
     made_at(story, due_at(story, change), delay) < story.samples.size
   }) and every at in 1..changes.size { due_at(story, changes[at - 1]) < due_at(story, changes[at]) }
+}
+
+spec fn Collection.follows(self, story: Story, changes: [Change]) -> Bool {
+  swaps = swaps_of(@flasks)
+  swaps.size == changes.size
+    and every at, change in changes { swaps[at].due == due_at(story, change) }
+}
+
+// Whether each swap ends one flask, in order, and one more flask stays to the end of the run.
+spec fn end_with(story: Story, flasks: [Flask], swaps: [Swap]) -> Bool {
+  flasks.size == swaps.size + 1
+    and (every at, swap in swaps {
+      flasks[at].ended_by == some(swap) and flasks[at].until == swap.made
+    })
+    and flasks[swaps.size].ended_by is none
+    and flasks[swaps.size].until == story.samples.size - 1
 }
 
 pub spec fn take_turns(flasks: [Flask]) -> Bool {
@@ -119,10 +152,17 @@ pub spec fn holds_its_drops(story: Story, flask: Flask) -> Bool {
     }
 }
 
-spec fn caught(flasks: [Flask], liquid: Int) -> Int {
-  flasks.sum(flask => flask.contents.get(liquid) else 0)
+// Whether the flasks, and the pot at the sample `at`, hold just what was poured in of each liquid.
+spec fn add_up(story: Story, flasks: [Flask], at: Int) -> Bool {
+  0 <= at < story.samples.size and every liquid, poured in story.setup.liquids {
+    flasks.sum(flask => flask.contents.get(liquid) else 0) + story.samples[at].left[liquid]
+      == poured.volume
+  }
 }
 
-spec fn times_swapped(swaps: [Swap], change: Change) -> Int {
-  swaps.count(swap => swap.change == change)
+spec fn are_filled(story: Story, flasks: [Flask]) -> Bool {
+  end_with(story, flasks, swaps_of(flasks))
+    and take_turns(flasks)
+    and (every flask in flasks { holds_its_drops(story, flask) })
+    and add_up(story, flasks, story.samples.size - 1)
 }
