@@ -1,11 +1,5 @@
 import ./listener
-import ./plateaus { Steadiness }
-import ./samples { Experiment }
-import ./setup { Setup }
-
-const usual = Steadiness { band: 1000, hold: 2m }
-
-fn story_of(setup: Setup) -> Story { Story.new(setup, usual, 95, steps_per_percent: 2) }
+import ./samples { Experiment, story_of }
 
 // A line is sentences made of words and numbers, with no symbols or spacing to give it a layout,
 // and every number that isn't a label leads to a unit.
@@ -37,22 +31,10 @@ test "every line can be spoken" (experiment: Experiment, changes: List<Change>) 
   for line in tell(story, :stages) + tell_flasks(story, :stages, hers) { expect_speakable(line) }
 }
 
-type BandTenths = Int where 1 <= it <= 50
-type HoldSeconds = Int where 1 <= it <= 600
-
 fn expect_reading(words: Str, sample: Sample) {
   expect (listener.thousandths(words) - sample.thermometer).abs() <= 50
 }
 
-type Percent = Int where 0 <= it <= 110
-
 fn without_missing_events(story: Story, changes: [Change]) -> List<Change> {
   changes.filter(change => change is not :at_event(number) or 1 <= number <= story.events.size)
 }
-
-fn heard_time(line: Str, verb: Str) -> Duration {
-  words = listener.between(line, " is {verb} at ", ".").cut_text(", ").0 + ""
-  if words == "the start" { 0s } else { listener.time(words) }
-}
-
-expect heard_time("Flask 1 is due at 2,300 hours, and is changed at 2,301 hours.", "due") == 2300h

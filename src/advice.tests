@@ -1,13 +1,8 @@
-import ./flasks { Change }
-import ./plateaus { Steadiness }
-import ./samples { Experiment, Wait }
-import ./setup { Setup }
+import ./flasks { Change, flask_of }
+import ./plateaus
+import ./samples { Experiment, Microliters, Wait, story_of }
 import ./story { Story }
-import ./units { degree, max_volume, microliter, milliliter }
-
-fn flask_of(contents: [Volume]) -> Flask {
-  Flask { from: 0, until: 1, contents, held: contents.sum(), ended_by: none }
-}
+import ./units { max_volume, microliter, milliliter }
 
 test "a flask recovers a liquid from exactly the purity up, however large it is" {
   twentieth = each(1, max_volume / 20)
@@ -26,10 +21,6 @@ test "what's recovered is the liquid alone, from each flask where it's pure" {
   expect recovered(filled, 0, 95) == 98 + 96
   expect recovered(filled, 1, 95) == 30
   expect recovered(filled, 1, 99.9) == 0
-}
-
-fn story_of(setup: Setup, purity: Purity = 95) -> Story {
-  Story.new(setup, Steadiness { band: degree, hold: 2m }, purity, steps_per_percent: 2)
 }
 
 // Every total that the account can speak, up to all that was poured in.
@@ -68,7 +59,7 @@ test "a step's total is the lowest spoken one that changes the flask there" {
   expect stops == stops_by_trial(story, delay)
 }
 
-// What one flask recovers, from the ticket's words.
+// What one flask recovers: each liquid whose unrounded share is at least the purity.
 fn gain_by_hand(before: [Volume], after: [Volume], purity: Purity) -> Int {
   held = before.sum() - after.sum()
   var gain = 0
@@ -162,8 +153,6 @@ fn best_of_every_flask(story: Story, delay: Duration) -> List<Change> {
   totals[..totals.size - 1].map(total => Change.at_volume(total))
 }
 
-type Microliters = Int where 1 <= it <= 9000
-
 test "the advice for a real run is what a slow search finds" (
   experiment: Experiment,
   poured: [Microliters; 4],
@@ -173,7 +162,7 @@ test "the advice for a real run is what a slow search finds" (
   set_time_limit(120s)
   var setup = experiment.setup()
   for at, edit liquid in setup.liquids { liquid.volume = poured[at] * microliter }
-  story = story_of(setup, purity)
+  story = story_of(setup, purity: purity)
   for delay in [0s, wait.delay(story)] {
     expect best_changes(story, delay) == best_of_every_flask(story, delay)
   }

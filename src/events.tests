@@ -1,10 +1,8 @@
 import math { tau }
 import ./plateaus { Point }
-import ./samples
+import ./samples { BandTenths, steadiness_of, usual }
 import ./setup { Setup }
 import ./units
-
-const usual = Steadiness { band: 1000, hold: 2m }
 
 // Takes a sample each minute, from its degrees and the first of two liquids' percentage in the
 // drop.
@@ -182,12 +180,14 @@ fn plateaus_in(taken: [Sample], steadiness: Steadiness) -> List<Stretch> {
 
 // A made-up climb whose pace comes in smooth waves. Each wave rises by 100 bands, and is counted in
 // eighths. It's slowest at 0, gathers speed until 4, and slows again until 8.
-data Climb { from: Eighth, eighths: Eighths, steps: StepsPerEighth, swell: Swell, band: BandTenths }
+data Climb { from: Eighth, eighths: Eighths, steps: StepsPerEighth, swell: Swell, band: NarrowBand }
 
 type Eighth = Int where 0 <= it <= 7
 type Eighths = Int where 1 <= it <= 18
 type StepsPerEighth = Int where 30 <= it <= 150
-type BandTenths = Int where 1 <= it <= 20
+
+// Each climb below has to leave its band, and the slowest gains only a few degrees.
+type NarrowBand = BandTenths where it <= 20
 
 // How far the pace strays from its average.
 table Swell | share: F64 {
@@ -228,7 +228,7 @@ fn Climb.pauses(self) -> List<Int> {
 }
 
 test "a smooth climb has a plateau around each pause, and nowhere else" (climb: Climb) {
-  told = plateaus_in(climb.samples(), Steadiness { band: climb.band * 100, hold: 1s })
+  told = plateaus_in(climb.samples(), steadiness_of(climb.band, 1))
   pauses = climb.pauses()
   expect told.size == pauses.size
   for index, pause in pauses { expect told[index].first <= pause <= told[index].last }
@@ -241,12 +241,12 @@ test "two liquids have no plateau but an opening and a closing one" (
   benzene: Milliliters,
   stages: samples.FewStages,
   reflux: samples.Reflux,
-  band: BandTenths,
+  band: NarrowBand,
 ) {
   var setup = Setup { ..samples.benzene_toluene(), stages, returned_percent: reflux.percent }
   setup.liquids[0].volume = benzene * units.milliliter
   taken = still.run(setup, 4)
-  for plateau in plateaus_in(taken, Steadiness { band: band * 100, hold: 1s }) {
+  for plateau in plateaus_in(taken, steadiness_of(band, 1)) {
     expect plateau.first == 0 or plateau.last == taken.size - 1
   }
 }
@@ -256,12 +256,12 @@ type Plenty = Int where 150 <= it <= 2000
 // With this much benzene and no column, the climb begins at its slowest.
 test "a climb that gathers speed from the first drop has a plateau from the start" (
   benzene: Plenty,
-  band: BandTenths,
+  band: NarrowBand,
 ) {
   var setup = Setup { ..samples.benzene_toluene(), stages: 0 }
   setup.liquids[0].volume = benzene * units.milliliter
   taken = still.run(setup, 4)
-  opening = plateaus_in(taken, Steadiness { band: band * 100, hold: 1s })[0]
+  opening = plateaus_in(taken, steadiness_of(band, 1))[0]
   expect opening.first == 0
   expect taken[opening.last + 1].thermometer - taken[0].thermometer >= band * 100
 }

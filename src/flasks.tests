@@ -1,13 +1,13 @@
 import ./column
-import ./plateaus { Steadiness }
-import ./samples { Experiment, Wait }
+import ./samples { Experiment, Percent, Wait, story_of }
 import ./setup { Setup }
 import ./story { NoSuchEvent }
 import ./units { degree, milliliter }
 import ./vapor
 
-fn story_of(setup: Setup) -> Story {
-  Story.new(setup, Steadiness { band: degree, hold: 2m }, 95, steps_per_percent: 2)
+// A made-up flask, for tests that only look at what it holds.
+pub fn flask_of(contents: [Volume]) -> Flask {
+  Flask { from: 0, until: 1, contents, held: contents.sum(), ended_by: none }
 }
 
 fn Flask.share(self, liquid: Int) -> F64 { F64(@contents[liquid]) / F64(@contents.sum()) }
@@ -103,31 +103,27 @@ test "changing at the changes of purity gives pure flasks, and loses nothing" (
   }
 }
 
-// The logarithms of the shares in the first half percent that comes over.
+// The logarithms of the shares in all that the first step of a `story_of` collects.
 fn first_step(setup: Setup) -> List<F64> {
+  step_share = 0.01 / F64(samples.few_steps_per_percent)
   log_poured = vapor.log_shares(setup.liquids.map(liquid => F64(liquid.volume).ln()))
-  column.Column.new(setup, setup.liquids).separate(log_poured, 0.005, log_poured).log_drop
+  column.Column.new(setup, setup.liquids).separate(log_poured, step_share, log_poured).log_drop
 }
 
 fn spoken_seconds(story: Story, at: Size) -> Int {
   (story.samples[at].time.micros() + 500_000) / 1_000_000
 }
 
-// A hundred times the heat, so that several steps are spoken as each second.
-fn quick_story() -> Story {
-  story_of(Setup { ..samples.benzene_toluene(), watts: 5000.0 })
-}
-
 test "with no delay, a change is made at its own step, among others of the same second" {
   changes = List.filled_by(190, at => Change.at_volume((at + 1) * milliliter / 2))
-  for at, flask in collect(quick_story(), changes, 0s).flasks[..190] {
+  for at, flask in collect(story_of(samples.quick_benzene_toluene()), changes, 0s).flasks[..190] {
     expect flask.ended_by == Swap { change: changes[at], due: at + 1, made: at + 1 }
     expect flask.until == at + 1
   }
 }
 
 test "changes that land on one step keep the order that they were due in" {
-  story = quick_story()
+  story = story_of(samples.quick_benzene_toluene())
   sooner = Change.at_volume(story.collected(0, story.events[3].at - 1).sum())
   [first, second, _] = collect(story, [:at_event(4), sooner], 5s).flasks else panic("both are made")
   due = story.events[3].at
@@ -147,7 +143,6 @@ test "a delay that ends on the last step is in time, and any longer one is too l
   ]
 }
 
-type Percent = Int where 0 <= it <= 110
 type Watts = Int where 1 <= it <= 20_000
 
 test "each change waits from its own due step, until the first that's late enough" (

@@ -33,14 +33,21 @@ pub fn time(phrase: Str) -> Duration {
   total
 }
 
+// The time after a verb, as in "comes at 2 minutes" or "is due at the start".
+pub fn time_at(line: Str, verb: Str) -> Duration {
+  words = between(line, " {verb} at ", ".").cut_text(", ").0 + ""
+  if words == "the start" { 0s } else { time(words) }
+}
+
+expect time_at("Flask 1 is due at 2,300 hours, and is changed at 2,301 hours.", "is due") == 2300h
+
 pub data Plateau { start: Duration, length: Duration, lowest: Int, highest: Int }
 
 pub fn plateau(line: Str) -> Plateau? {
   rest = try line.cut_text("A plateau begins. The thermometer stays ").1
-  moment = between(line, " comes at ", ".")
   lowest = thousandths(rest.trim_prefix("at ").trim_prefix("between "))
   Plateau {
-    start: if moment == "the start" { 0s } else { time(moment) },
+    start: time_at(line, "comes"),
     length: time(between(rest, " for ", ".")),
     lowest,
     highest: if rest.cut_text(" and ").1 is some(second) { thousandths(second) } else { lowest },

@@ -1,4 +1,6 @@
-// Setups that the tests of several modules share.
+// The setups, stories and generated inputs that the tests of several modules share.
+import ./events { Purity }
+import ./plateaus { Steadiness }
 import ./setup { Setup }
 import ./story { Story }
 import ./units
@@ -9,6 +11,24 @@ pub const three_alkanes_file: [u8] = embed "../examples/three-alkanes.json"
 
 pub fn benzene_toluene() -> Setup { setup.read(benzene_toluene_file) }
 pub fn three_alkanes() -> Setup { setup.read(three_alkanes_file) }
+
+// A hundred times the heat, so that several steps are spoken as each second.
+pub fn quick_benzene_toluene() -> Setup { Setup { ..benzene_toluene(), watts: 5000.0 } }
+
+// The command's own band and hold.
+pub const usual = Steadiness { band: units.degree, hold: 2m }
+
+// These steps are far longer than the command's, so that a test can afford many runs.
+pub const few_steps_per_percent = 2
+
+pub fn story_of(
+  setup: Setup,
+  steadiness: Steadiness = usual,
+  purity: Purity = 95,
+  steps_per_percent: Int = few_steps_per_percent,
+) -> Story {
+  Story.new(setup, steadiness, purity, steps_per_percent)
+}
 
 // A made-up liquid, for generated tests. It follows Trouton's rule, roughly.
 pub data MadeUp { boils_at: BoilingPoint, size: Portion, is_bulky: Bool, is_steep: Bool }
@@ -48,6 +68,18 @@ pub fn Experiment.setup(self) -> Setup {
 
   Setup { ..benzene_toluene(), liquids, stages: @stages, returned_percent: @reflux.percent }
 }
+
+pub type BandTenths = Int where 1 <= it <= 50
+pub type HoldSeconds = Int where 1 <= it <= 600
+
+pub fn steadiness_of(band: BandTenths, hold: HoldSeconds) -> Steadiness {
+  Steadiness { band: band * (units.degree / 10), hold: 1s * hold }
+}
+
+pub type Microliters = Int where 1 <= it <= 9000
+
+// How far through a run something is. It may be past the end.
+pub type Percent = Int where 0 <= it <= 110
 
 // A delay that suits a run of any length: whole seconds, from 1 up to more than the run takes.
 pub data Wait { length: WaitLength }

@@ -1,7 +1,5 @@
 import ../listener
-import ../plateaus { Steadiness }
-import ../samples { Experiment, Wait }
-import ../setup { Setup }
+import ../samples { BandTenths, Experiment, HoldSeconds, Wait, story_of }
 
 test "advice only adds lines at the end, and they can be spoken" (
   experiment: Experiment,
@@ -37,7 +35,7 @@ test "making the advised changes gives just the advised flasks, and what was pro
   purity: events.Purity,
   wait: Wait,
 ) {
-  story = Story.new(experiment.setup(), usual, purity, steps_per_percent: 2)
+  story = story_of(experiment.setup(), purity: purity)
   delay = each(0s, wait.delay(story))
   advised = tell_advice(story, :full, delay, none)
   changes = heard_changes(advised)
@@ -65,8 +63,7 @@ test "her changes, band and hold don't affect the advised totals" (
   seconds: HoldSeconds,
   changes: List<Change>,
 ) {
-  steadiness = Steadiness { band: tenths * 100, hold: 1s * seconds }
-  story = Story.new(experiment.setup(), steadiness, 95, steps_per_percent: 2)
+  story = story_of(experiment.setup(), samples.steadiness_of(tenths, seconds))
   expect heard_changes(
     answer(story, :short, none, without_missing_events(story, changes), 0s, advise: true)
   ) == heard_changes(tell_advice(story_of(experiment.setup()), :short, 0s, none))
@@ -77,7 +74,7 @@ test "an advised change is placed where its total is reached, and I'm told to go
   purity: events.Purity,
   wait: Wait,
 ) {
-  story = Story.new(experiment.setup(), usual, purity, steps_per_percent: 2)
+  story = story_of(experiment.setup(), purity: purity)
   delay = each(0s, wait.delay(story))
   lines = tell_advice(story, :short, delay, none)
   changes = heard_changes(lines)
@@ -119,26 +116,25 @@ test "I'm told to have two flasks ready just where I hear that two advised swaps
 ) {
   // Made-up mixtures seldom have two changes that are close together, and the alkanes do.
   setup = each(experiment.setup(), samples.three_alkanes())
-  story = Story.new(setup, usual, purity, steps_per_percent: 2)
+  story = story_of(setup, purity: purity)
   lines = tell_advice(story, detail, wait.delay(story), none)
   var last_changed = 0s, overlaps = 0
   for index, line in lines.filter(line => line.contains(", and is changed ")) {
-    if heard_time(line, "due") < last_changed {
+    if listener.time_at(line, "is due") < last_changed {
       overlaps += 1
       expect line.ends_with(
         " Celsius. That is before advised flask {index} is changed, so have two empty flasks ready."
       )
     }
 
-    last_changed = heard_time(line, "changed")
+    last_changed = listener.time_at(line, "is changed")
   }
 
   expect lines.count(line => line.contains("two empty flasks")) == overlaps
 }
 
 test "swaps don't overlap if their times are spoken alike, and hers are never said to" {
-  // Here there are several samples to a second.
-  story = story_of(Setup { ..samples.benzene_toluene(), watts: 5000.0 })
+  story = story_of(samples.quick_benzene_toluene())
   flask = flasks.collect(story, [:at_time(9s)], 1s).flasks[0]
   second = story.samples.find_where(sample => sample.time >= 1500ms) else panic("it runs on")
   expect story.samples[second].time < story.samples[second + 1].time < 2500ms
@@ -160,13 +156,7 @@ test "her flasks are compared if she asked for any change, even one that's misse
 
 test "each flask that's spoken as the purity but is below it is named, and no other" {
   hers = [[9495, 505], [0, 0], [9500, 500], [9494, 506], [9499, 501], [9504, 496], [504, 9496]].map(
-    amounts => Flask {
-      from: 0,
-      until: 1,
-      contents: amounts.map(amount => amount * units.microliter),
-      held: amounts.sum() * units.microliter,
-      ended_by: none,
-    }
+    amounts => flasks.flask_of(amounts.map(amount => amount * units.microliter))
   )
   story = story_of(samples.benzene_toluene())
   short = "falls just short of 95 percent, though it rounds up to that."
@@ -178,7 +168,7 @@ test "each flask that's spoken as the purity but is below it is named, and no ot
 test "she may do better than the advice, between spoken totals" {
   var setup = samples.benzene_toluene()
   for edit liquid in setup.liquids { liquid.volume /= 10 }
-  story = Story.new(setup, usual, 95, steps_per_percent: 10)
+  story = story_of(setup, steps_per_percent: 10)
   told = answer(story, :short, 1, [:at_volume(3640 * units.microliter)], 0s, advise: true)
   expect told[told.size - 2].ends_with(
     "benzene, which is 3.4 milliliters. Your flasks recover 3.5 milliliters."

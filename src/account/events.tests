@@ -1,6 +1,5 @@
 import ../listener
-import ../plateaus { Steadiness }
-import ../samples { Experiment }
+import ../samples { BandTenths, Experiment, HoldSeconds, story_of }
 import ../setup { Setup }
 
 test "the thermometer reads what I'm told, all the time that a plateau is said to last" (
@@ -8,8 +7,7 @@ test "the thermometer reads what I'm told, all the time that a plateau is said t
   tenths: BandTenths,
   seconds: HoldSeconds,
 ) {
-  steadiness = Steadiness { band: tenths * 100, hold: 1s * seconds }
-  story = Story.new(experiment.setup(), steadiness, 95, steps_per_percent: 2)
+  story = story_of(experiment.setup(), samples.steadiness_of(tenths, seconds))
   lines = tell(story, :short)
   plateaus = lines.filter_map(line => listener.plateau(line))
   expect plateaus.is_empty() == lines.any(line => line.contains(" no plateau"))
@@ -50,9 +48,9 @@ test "rises and changes of purity are heard with their own moment, reading and l
   for index, event in story.events {
     line = tell_event(story, :short, index)[0]
     sample = story.samples[event.at]
-    moment = listener.between(line, " comes at ", ".")
-    start = if event.at == 0 { 0s } else { listener.time(moment) }
-    expect (moment == "the start") == (event.at == 0) and (start - sample.time).abs() <= 500ms
+    start = listener.time_at(line, "comes")
+    expect line.contains(" comes at the start.") == (event.at == 0)
+    expect (start - sample.time).abs() <= 500ms
 
     if event.kind is :rise(stretch) {
       end = story.samples[stretch.last]
@@ -100,7 +98,7 @@ const crossing = """
   """
 
 test "a fall is told from its own start, and passes its halfway mark part way down" {
-  story = Story.new(setup.read(crossing), usual, 95, steps_per_percent: 30)
+  story = story_of(setup.read(crossing), steps_per_percent: 30)
   index = story.events.find_where(event => event.kind is :fall(_)) else panic("there is a fall")
   :fall(stretch) = story.events[index].kind else panic("it was just found")
   (top, bottom) = (story.samples[stretch.first], story.samples[stretch.last])

@@ -1,5 +1,5 @@
 import ../listener
-import ../samples { Experiment, Wait }
+import ../samples { Experiment, Microliters, Percent, Wait, story_of }
 
 test "I hear when each flask was changed and what it holds, or that the moment never came" (
   experiment: Experiment,
@@ -21,8 +21,7 @@ test "I hear when each flask was changed and what it holds, or that the moment n
     if index < flask_lines.size - 1 {
       sample =
         story.samples.first_where(one => one.time >= times[index] - 500ms) else panic("it came")
-      expect (listener.time(listener.between(line, " is changed at ", ".")) - sample.time).abs()
-        <= 500ms
+      expect (listener.time_at(line, "is changed") - sample.time).abs() <= 500ms
     }
 
     caught = in_pot - sample.left.sum()
@@ -48,8 +47,6 @@ test "a flask is told with its own change, and the readings of its own drops" {
   expect_reading(listener.between(lines[5], "between ", " and "), story.samples[change])
 }
 
-type Microliters = Int where 1 <= it <= 5000
-
 test "I'm never just told that the run fell short of a number that I heard it reach" (
   experiment: Experiment,
   poured: Microliters,
@@ -58,7 +55,7 @@ test "I'm never just told that the run fell short of a number that I heard it re
   setup.liquids[0].volume = poured * units.microliter
   story = story_of(setup)
   [.., ending, flask, _] = answer(story, :short, none, [], 0s) else panic("they're always told")
-  time = listener.time(listener.between(ending, " comes at ", "."))
+  time = listener.time_at(ending, "comes")
   reading = listener.thousandths(listener.between(ending, " turned off at ", ","))
   expect missed_lines(story, [:at_time(time), :at_temperature(reading)]) == []
 
@@ -131,14 +128,14 @@ test "by the times that I hear, no flask is changed before my delay is over, and
   // Each flask is due just when it's changed with no delay, as long as there's time for it.
   prompt = answer(story, detail, none, changes, 0s).filter(line => line.contains(" is changed "))
   delayed = lines.filter(line => line.contains(" is changed "))
-  expect delayed.map(line => heard_time(line, "due"))
+  expect delayed.map(line => listener.time_at(line, "is due"))
     == prompt
-      .map(line => heard_time(line, "changed"))
+      .map(line => listener.time_at(line, "is changed"))
       .filter(due => due + delay <= end.time + 500ms)
   expect delayed.size + lines.count(line => line.starts_with("The run ends too soon after "))
     == prompt.size
   for line in delayed {
-    expect heard_time(line, "changed") - heard_time(line, "due") >= delay
+    expect listener.time_at(line, "is changed") - listener.time_at(line, "is due") >= delay
   }
 }
 

@@ -1,4 +1,4 @@
-import ../samples
+import ../samples { story_of }
 
 test "a liquid is named from the share that rounds to a tenth of a percent" {
   story = story_of(samples.benzene_toluene())

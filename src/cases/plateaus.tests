@@ -3,16 +3,18 @@ import server/scenarios
 import ../handbook { setup_file }
 import ../listener
 import ../main { distill, no_column, simple, told }
-import ../samples { benzene_toluene_file, three_alkanes_file }
+import ../samples { BandTenths, HoldSeconds, benzene_toluene_file, three_alkanes_file }
 
 with scenarios
 
-type BandTenths = Int where 1 <= it <= 12
-type HoldSeconds = Int where 1 <= it <= 400
+// The simple run climbs 0.7 degrees in 345 seconds, so these are the choices that make a
+// difference.
+type TellingBand = BandTenths where it <= 12
+type TellingHold = HoldSeconds where it <= 400
 
 test "what's heard of a plateau keeps to the band and the hold that were typed" (
-  tenths: BandTenths,
-  seconds: HoldSeconds,
+  tenths: TellingBand,
+  seconds: TellingHold,
 ) {
   options = "--band {tenths / 10}.{tenths % 10} --hold {seconds / 60}m{seconds % 60}s"
   heard = distill(simple, "--detail full {options}").stdout
