@@ -1,5 +1,4 @@
 import ./flasks { Change, flask_of }
-import ./plateaus
 import ./samples { Experiment, Microliters, Wait, story_of }
 import ./story { Story }
 import ./units { max_volume, microliter, milliliter }
@@ -111,14 +110,8 @@ test "no set of changes beats the advice, whatever the drops hold" (
   drops: Drops,
   strictness: Strictness,
 ) {
-  var sample = still.Sample {
-    time: 0s,
-    thermometer: 0,
-    exact: plateaus.Point { seconds: 0.0, celsius: 0.0 },
-    pot_temperature: 0,
-    left: List.filled_by(3, liquid => drops.sum(drop => Int(drop.amounts[liquid]))),
-    log_drop: [],
-  }
+  var sample = samples.sample_at(0.0, 0.0)
+  sample.left = List.filled_by(3, liquid => drops.sum(drop => Int(drop.amounts[liquid])))
 
   var run: List<Sample> = [sample], totals = List<Volume?>(), stops = List<(Size, Volume)>()
   for at, drop in drops {

@@ -1,6 +1,5 @@
 import math { tau }
-import ./plateaus { Point }
-import ./samples { BandTenths, steadiness_of, usual }
+import ./samples { BandTenths, sample_at, steadiness_of, usual }
 import ./setup { Setup }
 import ./units
 
@@ -9,14 +8,7 @@ import ./units
 fn events_of(rows: [(Int, F64)]) -> List<(Int, Kind)> {
   taken = List.filled_by(rows.size, at => {
     (degrees, percent) = rows[at]
-    Sample {
-      time: 1m * at,
-      thermometer: degrees * 1000,
-      exact: Point { seconds: 60.0 * F64(at), celsius: F64(degrees) },
-      pot_temperature: degrees * 1000,
-      left: [1, 1],
-      log_drop: [(percent / 100.0).ln(), (1.0 - percent / 100.0).ln()],
-    }
+    sample_at(60.0 * F64(at), F64(degrees), [percent / 100.0, 1.0 - percent / 100.0])
   })
 
   find(taken, usual, 95).map(event => (Int(event.at), event.kind))
@@ -87,14 +79,8 @@ fn Drop.percents(self) -> List<Int> {
 
 fn samples_of(drops: [Drop]) -> List<Sample> {
   List.filled_by(drops.size, at => {
-    Sample {
-      time: 1m * at,
-      thermometer: drops[at].degrees * 1000,
-      exact: Point { seconds: 60.0 * F64(at), celsius: F64(drops[at].degrees) },
-      pot_temperature: drops[at].degrees * 1000,
-      left: [1, 1, 1],
-      log_drop: drops[at].percents().map(percent => (F64(percent) / 100.0).ln()),
-    }
+    shares = drops[at].percents().map(percent => F64(percent) / 100.0)
+    sample_at(60.0 * F64(at), F64(drops[at].degrees), shares)
   })
 }
 
@@ -202,15 +188,7 @@ fn Climb.samples(self) -> List<Sample> {
     evenly = (F64(@from) + F64(at) / F64(@steps)) / 8.0
     waves = evenly + 0.1 * (8.0 * tau * evenly).sin() / (8.0 * tau)
     celsius = 60.0 + 10.0 * F64(@band) * (waves - @swell.share * (tau * waves).sin() / tau)
-    seconds = 2000.0 * (waves - F64(@from) / 8.0)
-    Sample {
-      time: Duration.from_float_seconds(seconds) else panic("it's under two hours"),
-      thermometer: still.temperature(celsius),
-      exact: Point { seconds, celsius },
-      pot_temperature: still.temperature(celsius),
-      left: [1],
-      log_drop: [0.0],
-    }
+    sample_at(2000.0 * (waves - F64(@from) / 8.0), celsius)
   })
 }
 

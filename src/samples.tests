@@ -1,7 +1,8 @@
 // The setups, stories and generated inputs that the tests of several modules share.
 import ./events { Purity }
-import ./plateaus { Steadiness }
+import ./plateaus { Point, Steadiness }
 import ./setup { Setup }
+import ./still { Sample }
 import ./story { Story }
 import ./units
 import ./vapor { Curve }
@@ -28,6 +29,19 @@ pub fn story_of(
   steps_per_percent: Int = few_steps_per_percent,
 ) -> Story {
   Story.new(setup, steadiness, purity, steps_per_percent)
+}
+
+// A made-up sample, whose drop has these shares. Its pot is as hot as its thermometer, and holds a
+// picoliter of each liquid.
+pub fn sample_at(seconds: F64, celsius: F64, shares: [F64] = [1.0]) -> Sample {
+  Sample {
+    time: Duration.from_float_seconds(seconds) else panic("a test's times are short"),
+    thermometer: still.temperature(celsius),
+    exact: Point { seconds, celsius },
+    pot_temperature: still.temperature(celsius),
+    left: List.filled(shares.size, 1),
+    log_drop: shares.map(share => share.ln()),
+  }
 }
 
 // A made-up liquid, for generated tests. It follows Trouton's rule, roughly.
