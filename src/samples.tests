@@ -47,6 +47,18 @@ pub fn sample_at(seconds: F64, celsius: F64, shares: [F64] = [1.0]) -> Sample {
 // A made-up liquid, for generated tests. It follows Trouton's rule, roughly.
 pub data MadeUp { boils_at: BoilingPoint, size: Portion, is_bulky: Bool, is_steep: Bool }
 
+// The natural logarithm of its vapor pressure in atmospheres is its steepness, less a multiple of
+// 1 / (celsius + made_up_c).
+pub fn MadeUp.steepness(self) -> F64 {
+  if @is_steep { 12.0 } else { 9.3 }
+}
+
+pub const made_up_c = 220.0
+
+pub fn MadeUp.moles_per_milliliter(self) -> F64 {
+  if @is_bulky { 0.006 } else { 0.055 }
+}
+
 pub type BoilingPoint = Int where -20 <= it <= 300
 
 pub table Portion | microliters: Int {
@@ -71,12 +83,12 @@ pub data Experiment { mixture: Mixture, stages: FewStages, reflux: Reflux }
 pub fn Experiment.setup(self) -> Setup {
   var liquids = List<setup.Liquid>()
   for at, made_up in @mixture {
-    a = if made_up.is_steep { 12.0 } else { 9.3 }
+    a = made_up.steepness()
     liquids.push(setup.Liquid {
       name: "liquid {at + 1}",
       volume: made_up.size.microliters * units.microliter,
-      moles_per_milliliter: if made_up.is_bulky { 0.006 } else { 0.055 },
-      curve: Curve { a, b: a * (F64(made_up.boils_at) + 220.0), c: 220.0 },
+      moles_per_milliliter: made_up.moles_per_milliliter(),
+      curve: Curve { a, b: a * (F64(made_up.boils_at) + made_up_c), c: made_up_c },
     })
   }
 

@@ -1,18 +1,48 @@
-// Checks the simulation against the textbook's method, worked from the handbook's own constants. It
-// uses none of the program's arithmetic: no logarithms of shares, no Newton steps, and moles in
-// place of volumes.
-import ./samples { Experiment }
+// Checks the simulation against the textbook's method, worked from constants in a handbook's form.
+// It uses none of the program's arithmetic: not its curves, no logarithms of shares, no Newton
+// steps, and moles in place of volumes.
+import ./column { Level }
+import ./handbook { Chemical, Scale }
+import ./samples { Experiment, MadeUp }
 import ./setup { Setup }
-import ./still
+import ./still { Sample }
+import ./units { Volume }
 
-data Chemical { a: F64, b: F64, c: F64, milliliters_per_mole: F64 }
+data Constants { a: F64, b: F64, c: F64, scale: Scale, milliliters_per_mole: F64 }
 
-const benzene = Chemical { a: 6.90565, b: 1211.033, c: 220.79, milliliters_per_mole: 78.11 / 0.876 }
-const toluene = Chemical { a: 6.95464, b: 1344.8, c: 219.482, milliliters_per_mole: 92.14 / 0.867 }
+fn looked_up(chemical: Chemical) -> Constants {
+  Constants {
+    a: chemical.a,
+    b: chemical.b,
+    c: chemical.c,
+    scale: chemical.scale,
+    milliliters_per_mole: chemical.mass / chemical.density,
+  }
+}
 
-fn Chemical.atmospheres(self, celsius: F64) -> F64 { 10.0.pow(@a - @b / (celsius + @c)) / 760.0 }
+// What a handbook would give for a made-up liquid, which has 760 millimeters where it boils.
+fn made_up(liquid: MadeUp) -> Constants {
+  decades = liquid.steepness() / 10.0.ln()
+  Constants {
+    a: 760.0.log10() + decades,
+    b: decades * (F64(liquid.boils_at) + samples.made_up_c),
+    c: samples.made_up_c,
+    scale: :mmhg_celsius,
+    milliliters_per_mole: 1.0 / liquid.moles_per_milliliter(),
+  }
+}
 
-fn Chemical.joules_per_mole(self, celsius: F64) -> F64 {
+const benzene = looked_up(:benzene)
+const toluene = looked_up(:toluene)
+
+fn Constants.atmospheres(self, celsius: F64) -> F64 {
+  match @scale {
+    :mmhg_celsius => 10.0.pow(@a - @b / (celsius + @c)) / 760.0
+    :bar_kelvin => 10.0.pow(@a - @b / (celsius + 273.15 + @c)) / 1.01325
+  }
+}
+
+fn Constants.joules_per_mole(self, celsius: F64) -> F64 {
   gain = (@atmospheres(celsius + 0.01) / @atmospheres(celsius - 0.01)).ln() / 0.02
   8.3145 * (celsius + 273.15).powi(2) * gain
 }
@@ -88,32 +118,13 @@ test "a run of benzene and toluene agrees with the textbook's method" {
 }
 
 test "with three liquids, every stage boils at the room's pressure and balances its flows" {
-  // These are the file's constants, for bars and kelvins.
-  constants = [
-    (3.9892, 1070.617, -40.454),
-    (4.00266, 1171.53, -48.784),
-    (4.04867, 1355.126, -63.633),
-  ]
-  molarities = [0.626 / 72.15, 0.659 / 86.18, 0.703 / 114.23]
+  liquids = [looked_up(:nist_pentane), looked_up(:hexane), looked_up(:nist_octane)]
   setup = samples.three_alkanes()
   taken = still.run(setup, 2)
   for at in 0..190 {
-    // From the top down, these are the stages and then the pot. That's the one that the step leaves
-    // behind, except at the start.
+    // The pot is the one that the step leaves behind, except at the start.
     pot = taken[if at == 0 { 0 } else { at + 1 }].left
-    var liquids = still.levels(setup, taken[at]).map(level => (level.celsius, copy level.shares))
-    liquids.push((F64(taken[at].pot_temperature) / 1000.0, pot.map(left => F64(left))))
-
-    drop = mole_fractions(taken[at].drop_shares(), molarities)
-    var rising = copy drop
-    for (celsius, volumes) in liquids {
-      liquid = mole_fractions(volumes, molarities)
-      for index, (a, b, c) in constants {
-        bars = 10.0.pow(a - b / (celsius + 273.15 + c))
-        expect (liquid[index] * bars / 1.01325).is_near(rising[index], 5e-5)
-        rising[index] = 0.75 * liquid[index] + 0.25 * drop[index]
-      }
-    }
+    expect_balanced(levels_of(setup, taken[at], pot), taken[at], liquids, 0.75, _ => 5e-5)
   }
 }
 
@@ -124,29 +135,46 @@ test "the first drop, its stages and its pot balance with just what was poured i
 ) {
   setup = experiment.setup()
   first = still.run(setup, 2)[0]
-  var liquids = still.levels(setup, first).map(level => (level.celsius, copy level.shares))
-  liquids.push(
-    (F64(first.pot_temperature) / 1000.0, setup.liquids.map(liquid => F64(liquid.volume)))
-  )
-  expect (F64(first.thermometer) / 1000.0).is_near(liquids[0].0, 0.001)
+  levels = levels_of(setup, first, setup.liquids.map(liquid => liquid.volume))
+  expect (F64(first.thermometer) / 1000.0).is_near(levels[0].celsius, 0.001)
 
-  molarities = setup.liquids.map(liquid => liquid.moles_per_milliliter)
-  returned = setup.returned_percent / 100.0
-  drop = mole_fractions(first.drop_shares(), molarities)
+  // A trace has to balance as well as the bulk does, down to where a float gives out.
+  liquids = experiment.mixture.map(liquid => made_up(liquid))
+  returned = experiment.reflux.percent / 100.0
+  expect_balanced(levels, first, liquids, returned, share => 2e-4 * share + 1e-280)
+}
+
+// From the top down, these are a sample's stages and then a pot that holds these volumes.
+fn levels_of(setup: Setup, sample: Sample, pot: [Volume]) -> List<Level> {
+  still.levels(setup, sample)
+    + [Level { celsius: F64(sample.pot_temperature) / 1000.0, shares: pot.map(left => F64(left)) }]
+}
+
+// Walks down from the sample's drop. Each level has to boil at one atmosphere, and give off just
+// the vapor that the one above it takes in. `tolerance` is given that vapor's mole fraction of a
+// liquid.
+fn expect_balanced(
+  levels: [Level],
+  sample: Sample,
+  liquids: [Constants],
+  returned: F64,
+  tolerance: fn(F64) -> F64,
+) {
+  drop = mole_fractions(sample.drop_shares(), liquids)
   var rising = copy drop
-  for (celsius, volumes) in liquids {
-    liquid = mole_fractions(volumes, molarities)
-    for index, poured in setup.liquids {
-      vapor = liquid[index] * (poured.curve.a - poured.curve.b / (celsius + poured.curve.c)).exp()
-
-      // A trace has to balance as well as the bulk does, down to where a float gives out.
-      expect vapor.is_near(rising[index], 2e-4 * rising[index] + 1e-280)
-      rising[index] = returned * liquid[index] + (1.0 - returned) * drop[index]
+  for level in levels {
+    held = mole_fractions(level.shares, liquids)
+    for at, liquid in liquids {
+      expect (held[at] * liquid.atmospheres(level.celsius)).is_near(
+        rising[at],
+        tolerance(rising[at]),
+      )
+      rising[at] = returned * held[at] + (1.0 - returned) * drop[at]
     }
   }
 }
 
-fn mole_fractions(volumes: [F64], molarities: [F64]) -> List<F64> {
-  moles = List.filled_by(volumes.size, at => volumes[at] * molarities[at])
+fn mole_fractions(volumes: [F64], liquids: [Constants]) -> List<F64> {
+  moles = List.filled_by(volumes.size, at => volumes[at] / liquids[at].milliliters_per_mole)
   moles.map(amount => amount / moles.sum())
 }

@@ -1,10 +1,12 @@
-// Takes the constants as handbooks give them, for millimeters of mercury and degrees Celsius.
-fn at_one_atmosphere(a: F64, b: F64, c: F64) -> Curve {
-  Curve { a: a * 10.0.ln() - 760.0.ln(), b: b * 10.0.ln(), c }
+import ./handbook { Chemical }
+
+// Takes a liquid whose constants are for millimeters of mercury and degrees Celsius.
+fn at_one_atmosphere(chemical: Chemical) -> Curve {
+  Curve { a: chemical.a * 10.0.ln() - 760.0.ln(), b: chemical.b * 10.0.ln(), c: chemical.c }
 }
 
-const benzene = at_one_atmosphere(6.90565, 1211.033, 220.79)
-const toluene = at_one_atmosphere(6.95464, 1344.8, 219.482)
+const benzene = at_one_atmosphere(:benzene)
+const toluene = at_one_atmosphere(:toluene)
 
 test "boiling points and heats of vaporization are near the measured ones" {
   expect benzene.boiling_point().is_near(80.1, 0.05)
