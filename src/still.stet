@@ -1,5 +1,5 @@
 // Steps a distillation from its first drop until the heat is turned off.
-import ./column { Column, Level }
+import ./column { Column, Level, Separation }
 import ./plateaus { Point, Reading }
 import ./setup { Setup }
 import ./units { Temperature, Time, Volume }
@@ -79,60 +79,66 @@ pub fn run(setup: Setup, steps_per_percent: Int = default_steps_per_percent) -> 
   drop_size = 1.0 / F64(100 * steps_per_percent)
   drop_milliliters = drop_size * poured / F64(units.milliliter)
   log_poured = vapor.log_shares(stock.map(amount => amount.ln()))
-  var guess = copy log_poured
-  var left = setup.liquids.map(liquid => liquid.volume)
-  var samples = List<Sample>(), seconds = 0.0
-  for _ in 0..=(100 - setup.leave_percent) * steps_per_percent {
-    invariant only_drains(samples) and keeps_time(samples)
+  var step = next_step(setup, stock, drop_size, log_poured)
+  var samples: List<Sample> = [first_sample(setup, log_poured, drop_milliliters, step.log_drop)]
+  var left = setup.liquids.map(liquid => liquid.volume), seconds = 0.0
+  for _ in 0..(100 - setup.leave_percent) * steps_per_percent {
+    invariant starts_full(samples, setup) and only_drains(samples) and keeps_time(samples)
     invariant every sample in samples { has_no_more(left, sample.left) }
-    invariant (samples.first()?.left else left) == setup.liquids.map(liquid => liquid.volume)
 
-    present = places_above(stock, negligible_share * drop_size)
-    separation = column_for(setup, present).separate(
-      vapor.log_shares(present.map(at => stock[at].ln())),
-      drop_size / present.sum(at => stock[at]),
-      present.map(at => guess[at]),
-    )
-
-    guess = spread(separation.log_drop, present, left.size, -F64.infinity())
-    time = clock(seconds) else fail Endless {}
-    if samples.last() is some(last) and time < last.time { panic("boiling a drop takes time") }
-    samples.push(Sample {
-      time,
-      thermometer: temperature(separation.top_celsius),
-      exact: Point { seconds, celsius: separation.top_celsius },
-      pot_temperature: temperature(separation.pot_celsius),
-      left,
-      log_drop: guess,
-    })
-
-    seconds += drop_milliliters * separation.joules_per_milliliter / setup.watts
-    for index, at in present {
-      stock[at] *= 1.0 - separation.portions[index]
+    seconds += drop_milliliters * step.separation.joules_per_milliliter / setup.watts
+    for index, at in step.present {
+      stock[at] *= 1.0 - step.separation.portions[index]
       left[at] =
         (stock[at] * poured).round().to_int(0, left[at]) else panic("a portion is from 0 to 1")
     }
+
+    step = next_step(setup, stock, drop_size, step.log_drop)
+    time = clock(seconds) else fail Endless {}
+    if time < samples[samples.size - 1].time { panic("boiling a drop takes time") }
+    samples.push(Sample {
+      time,
+      thermometer: temperature(step.separation.top_celsius),
+      exact: Point { seconds, celsius: step.separation.top_celsius },
+      pot_temperature: temperature(step.separation.pot_celsius),
+      left,
+      log_drop: step.log_drop,
+    })
   }
 
-  samples[0] = as_poured(samples[0], setup, log_poured, drop_milliliters)
   samples
 }
 
-// One step can take much of a scarce, light liquid, and so be far hotter than its own first drop.
-// This gives the first step the temperatures and the drop of a pot that nothing has left yet.
-fn as_poured(step: Sample, setup: Setup, log_poured: [F64], drop_milliliters: F64) -> Sample {
-  claim if succeeds { result.left == step.left and result.time == step.time }
+// One step's separation of the liquids that are still present, and its drop among all the liquids.
+data Step { present: List<Int>, separation: Separation, log_drop: List<F64> }
 
-  first = Column.new(setup, setup.liquids).separate(log_poured, 0.0, step.log_drop)
+// Works out how the next drop leaves the stock. `guess` is a `log_drop` that's close to it.
+fn next_step(setup: Setup, stock: [F64], drop_size: F64, guess: [F64]) -> Step {
+  present = places_above(stock, negligible_share * drop_size)
+  separation = column_for(setup, present).separate(
+    vapor.log_shares(present.map(at => stock[at].ln())),
+    drop_size / present.sum(at => stock[at]),
+    present.map(at => guess[at]),
+  )
+
+  log_drop = spread(separation.log_drop, present, stock.size, -F64.infinity())
+  Step { present, separation, log_drop }
+}
+
+// One step can take much of a scarce, light liquid, and so be far hotter than its own first drop.
+// So this has the temperatures and the drop of a pot that nothing has left yet.
+fn first_sample(setup: Setup, log_poured: [F64], drop_milliliters: F64, guess: [F64]) -> Sample {
+  first = Column.new(setup, setup.liquids).separate(log_poured, 0.0, guess)
 
   // Every later reading is a step ahead of its clock. So the curve has this one a step before the
   // start, or it would have a kink that keeps an opening plateau from beginning there.
-  seconds = -drop_milliliters * first.joules_per_milliliter / setup.watts
+  step_seconds = drop_milliliters * first.joules_per_milliliter / setup.watts
   Sample {
-    ..step,
+    time: 0s,
     thermometer: temperature(first.top_celsius),
-    exact: Point { seconds, celsius: first.top_celsius },
+    exact: Point { seconds: -step_seconds, celsius: first.top_celsius },
     pot_temperature: temperature(first.pot_celsius),
+    left: setup.liquids.map(liquid => liquid.volume),
     log_drop: first.log_drop,
   }
 }
