@@ -1,6 +1,6 @@
 // Finds the turning points of a run. Nothing here knows the level of detail or the flask changes,
 // so they can't affect an event's number.
-import ./plateaus { Reading, Steadiness, Stretch }
+import ./plateaus { Steadiness, Stretch }
 import ./still { Sample }
 
 // `at` is the sample at which the event begins. A liquid is its place in the setup.
@@ -95,30 +95,22 @@ pub fn find(samples: [Sample], steadiness: Steadiness, purity: Purity) -> List<E
 
   var events: List<Event> = [Event { at: 0, kind: :start }]
   events.append(purity_events(samples, purity))
-  events.append(thermometer_events(samples.map(sample => sample.reading()), steadiness))
+  events.append(thermometer_events(samples, steadiness))
   events.push(Event { at: samples.size - 1, kind: :end })
   events.sort_by(event => event.at)
   events
 }
 
-fn thermometer_events(readings: [Reading], steadiness: Steadiness) -> List<Event> {
+fn thermometer_events(samples: [Sample], steadiness: Steadiness) -> List<Event> {
   claim every event in result {
-    if event.kind is :plateau(stretch) {
-      event.at == stretch.first and plateaus.is_plateau(readings, stretch, steadiness)
-    }
+    event.kind is :plateau(_) | :rise(_) | :fall(_) and event.at < samples.size
   }
 
+  claim every event in result { is_justified(event, samples, steadiness) }
   claim every at: Int { plateaus_at(result, at) <= 1 }
-  claim every event in result { event.at < readings.size }
-  claim every event in result {
-    match event.kind {
-      :rise(gap) => event.at == gap.first and gains_more_than(readings, gap, 1, steadiness.band)
-      :fall(gap) => event.at == gap.first and gains_more_than(readings, gap, -1, steadiness.band)
-      else => event.kind is :plateau(_)
-    }
-  }
+  claim every event in result { is_real_move(event, samples, steadiness.band) }
 
-  found = plateaus.find(readings, steadiness)
+  found = plateaus.find(samples, steadiness)
   var events = List<Event>(), since: Size = 0
   for index, plateau in found {
     invariant since == if index == 0 { 0 } else { found[index - 1].last }
@@ -126,24 +118,17 @@ fn thermometer_events(readings: [Reading], steadiness: Steadiness) -> List<Event
       plateaus_at(events, at) <= if index > 0 and at <= since { 1 } else { 0 }
     }
 
-    events.extend(
-      movement(readings, Stretch { first: since, last: plateau.first }, steadiness.band)
-    )
+    events.extend(movement(samples, Stretch { first: since, last: plateau.first }, steadiness.band))
     events.push(Event { at: plateau.first, kind: :plateau(plateau) })
     since = plateau.last
   }
 
-  events + movement(readings, Stretch { first: since, last: readings.size - 1 }, steadiness.band)
-}
-
-spec fn gains_more_than(readings: [Reading], gap: Stretch, sign: Int, band: Int) -> Bool {
-  gap.first < gap.last < readings.size
-    and sign * (readings[gap.last].temperature - readings[gap.first].temperature) > band
+  events + movement(samples, Stretch { first: since, last: samples.size - 1 }, steadiness.band)
 }
 
 // Between plateaus, the thermometer is only worth a mention if it moves by more than the band.
-fn movement(readings: [Reading], gap: Stretch, band: Int) -> List<Event> {
-  gain = readings[gap.last].temperature - readings[gap.first].temperature
+fn movement(samples: [Sample], gap: Stretch, band: Int) -> List<Event> {
+  gain = samples[gap.last].thermometer - samples[gap.first].thermometer
   if gain.abs() <= band { return [] }
   [Event { at: gap.first, kind: if gain > 0 { :rise(gap) } else { :fall(gap) } }]
 }

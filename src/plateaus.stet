@@ -1,11 +1,6 @@
 // Finds where the thermometer holds steady.
-import ./units { Temperature, degree }
-
-// The clock and the thermometer as they're read, and their unrounded point on the curve.
-pub data Reading { time: Duration, temperature: Temperature, exact: Point }
-
-// A point on the thermometer's smooth curve, which is taken to run straight from one to the next.
-pub data Point { seconds: F64, celsius: F64 }
+import ./still { Point, Sample }
+import ./units { degree }
 
 // What counts as steady. The band is the most that any two readings may differ by.
 pub data Steadiness { band: Size, hold: Duration }
@@ -18,17 +13,17 @@ pub spec fn is_spoken_exactly(steadiness: Steadiness) -> Bool {
 // Some readings in a row, including both ends.
 pub data Stretch { first: Size, last: Size }
 
-pub spec fn stays_within(readings: [Reading], first: Int, last: Int, band: Int) -> Bool {
-  0 <= first <= last < readings.size and every one in first..=last {
+pub spec fn stays_within(samples: [Sample], first: Int, last: Int, band: Int) -> Bool {
+  0 <= first <= last < samples.size and every one in first..=last {
     every other in first..=last {
-      readings[one].temperature - readings[other].temperature <= band
+      samples[one].thermometer - samples[other].thermometer <= band
     }
   }
 }
 
-pub spec fn is_plateau(readings: [Reading], stretch: Stretch, steadiness: Steadiness) -> Bool {
-  stays_within(readings, stretch.first, stretch.last, steadiness.band)
-    and readings[stretch.last].time - readings[stretch.first].time >= steadiness.hold
+pub spec fn is_plateau(samples: [Sample], stretch: Stretch, steadiness: Steadiness) -> Bool {
+  stays_within(samples, stretch.first, stretch.last, steadiness.band)
+    and samples[stretch.last].time - samples[stretch.first].time >= steadiness.hold
 }
 
 // Each stretch ends before the next begins, so none overlap and none is there twice.
@@ -46,20 +41,21 @@ data Steady { stretch: Stretch, seconds: F64 }
 //
 // They're compared on the smooth curve. Neighbors differ by far less than a step, or than the
 // rounding of a reading, so by the readings alone some would win by luck.
-pub fn find(readings: [Reading], steadiness: Steadiness) -> List<Stretch> {
-  claim every stretch in result { is_plateau(readings, stretch, steadiness) }
+pub fn find(samples: [Sample], steadiness: Steadiness) -> List<Stretch> {
+  claim every stretch in result { is_plateau(samples, stretch, steadiness) }
 
   claim is_one_after_another(result)
 
   band = F64(steadiness.band) / F64(degree)
-  starting = List.filled_by(readings.size, at => follow(readings, at, :forward, band))
-  ending = List.filled_by(readings.size, at => follow(readings, at, :backward, band))
+  curve = samples.map(sample => sample.on_curve)
+  starting = List.filled_by(curve.size, at => follow(curve, at, :forward, band))
+  ending = List.filled_by(curve.size, at => follow(curve, at, :backward, band))
   rivals = starting + ending
   chosen = rivals.filter(steady => {
     steady.seconds > ending[steady.stretch.first].seconds
       and steady.seconds > starting[steady.stretch.last].seconds
       and not rivals.any(rival => outlasts(rival, steady))
-      and holds(readings, steady.stretch, steadiness)
+      and holds(samples, steady.stretch, steadiness)
   })
 
   in_order(chosen.map(steady => steady.stretch))
@@ -89,15 +85,14 @@ table Direction | step: Int {
 }
 
 // Follows the curve from a reading, until it leaves the band or the run ends.
-fn follow(readings: [Reading], from: Size, direction: Direction, band: F64) -> Steady {
-  start = readings[from].exact
+fn follow(curve: [Point], from: Size, direction: Direction, band: F64) -> Steady {
+  start = curve[from]
   var at = from, lowest = start.celsius, highest = lowest
   var until = start.seconds
-  while readings.get(at + direction.step) is some(reading) {
-    next = reading.exact
+  while curve.get(at + direction.step) is some(next) {
     if next.celsius > lowest + band or next.celsius < highest - band {
       edge = if next.celsius > highest { lowest + band } else { highest - band }
-      until = crossing(readings[at].exact, next, edge)
+      until = crossing(curve[at], next, edge)
       break
     }
 
@@ -129,88 +124,88 @@ fn outlasts(rival: Steady, steady: Steady) -> Bool {
 }
 
 // The student is told the readings, so they have to keep to the band and the time by themselves.
-fn holds(readings: [Reading], stretch: Stretch, steadiness: Steadiness) -> Bool {
-  claim result == is_plateau(readings, stretch, steadiness)
+fn holds(samples: [Sample], stretch: Stretch, steadiness: Steadiness) -> Bool {
+  claim result == is_plateau(samples, stretch, steadiness)
 
-  temperatures = readings[stretch.first..=stretch.last].map(reading => reading.temperature)
+  temperatures = samples[stretch.first..=stretch.last].map(sample => sample.thermometer)
   lowest = temperatures.min() else panic("a stretch has a reading")
   highest = temperatures.max() else panic("a stretch has a reading")
   highest - lowest <= steadiness.band
-    and readings[stretch.last].time - readings[stretch.first].time >= steadiness.hold
+    and samples[stretch.last].time - samples[stretch.first].time >= steadiness.hold
 }
 
 // Whether the readings from `first` to `last` last for the hold by any reckoning: by the clock, by
 // the clock as it's spoken, or with the step at each end, during which the curve leaves the band.
-pub spec fn may_last(readings: [Reading], first: Int, last: Int, hold: Duration) -> Bool {
-  start = readings[first].time
-  end = readings[last].time
+pub spec fn may_last(samples: [Sample], first: Int, last: Int, hold: Duration) -> Bool {
+  start = samples[first].time
+  end = samples[last].time
   end - start >= hold
     or units.to_second(end) - units.to_second(start) >= hold
-    or readings[min(last + 1, readings.size - 1)].time - readings[max(first - 1, 0)].time >= hold
+    or samples[min(last + 1, samples.size - 1)].time - samples[max(first - 1, 0)].time >= hold
 }
 
-pub spec fn never_steady(readings: [Reading], steadiness: Steadiness) -> Bool {
-  every first in 0..readings.size {
-    every last in first..readings.size {
-      not (stays_within(readings, first, last, steadiness.band)
-        and may_last(readings, first, last, steadiness.hold))
+pub spec fn never_steady(samples: [Sample], steadiness: Steadiness) -> Bool {
+  every first in 0..samples.size {
+    every last in first..samples.size {
+      not (stays_within(samples, first, last, steadiness.band)
+        and may_last(samples, first, last, steadiness.hold))
     }
   }
 }
 
 // This is more than finding no plateau, since a stretch can be steady and still not be chosen.
-pub fn is_never_steady(readings: [Reading], steadiness: Steadiness) -> Bool {
-  require every at in 1..readings.size { readings[at - 1].time <= readings[at].time }
-  claim result == never_steady(readings, steadiness)
+pub fn is_never_steady(samples: [Sample], steadiness: Steadiness) -> Bool {
+  require every at in 1..samples.size { samples[at - 1].time <= samples[at].time }
+  claim result == never_steady(samples, steadiness)
 
-  prove every later in 0..readings.size {
-    every earlier in 0..=later { readings[earlier].time <= readings[later].time }
+  prove every later in 0..samples.size {
+    every earlier in 0..=later { samples[earlier].time <= samples[later].time }
   }
 
-  for first in 0..readings.size {
-    last = steady_until(readings, first, steadiness.band)
-    start = readings[first].time
-    end = readings[last].time
+  for first in 0..samples.size {
+    last = steady_until(samples, first, steadiness.band)
+    start = samples[first].time
+    end = samples[last].time
     spoken = units.to_second(end) - units.to_second(start)
-    widened = readings[min(last + 1, readings.size - 1)].time - readings[max(first - 1, 0)].time
+    widened = samples[min(last + 1, samples.size - 1)].time - samples[max(first - 1, 0)].time
     if max(spoken, widened) >= steadiness.hold { return false }
     prove every from in first..=last {
-      every until in from..=last { not may_last(readings, from, until, steadiness.hold) }
+      every until in from..=last { not may_last(samples, from, until, steadiness.hold) }
     } by {
-      shorter_parts(readings, first, last, steadiness.hold)
+      shorter_parts(samples, first, last, steadiness.hold)
     }
 
-    if last == readings.size - 1 { break }  // Every later stretch is a part of this one.
+    if last == samples.size - 1 { break }  // Every later stretch is a part of this one.
   }
 
   true
 }
 
 // The end of the longest stretch of readings that begins at `first` and stays within the band.
-fn steady_until(readings: [Reading], first: Size, band: Size) -> Size {
-  require first < readings.size
-  claim stays_within(readings, first, result, band)
-  claim every last in result + 1..readings.size { not stays_within(readings, first, last, band) }
+fn steady_until(samples: [Sample], first: Size, band: Size) -> Size {
+  require first < samples.size
+  claim stays_within(samples, first, result, band)
+  claim every last in result + 1..samples.size { not stays_within(samples, first, last, band) }
 
-  var lowest = readings[first].temperature, highest = lowest
-  for next in first + 1..readings.size {
-    invariant every at in first..next { lowest <= readings[at].temperature <= highest }
+  var lowest = samples[first].thermometer, highest = lowest
+  for next in first + 1..samples.size {
+    invariant every at in first..next { lowest <= samples[at].thermometer <= highest }
 
-    lowest = min(lowest, readings[next].temperature)
-    highest = max(highest, readings[next].temperature)
+    lowest = min(lowest, samples[next].thermometer)
+    highest = max(highest, samples[next].thermometer)
     if highest - lowest > band { return next - 1 }
   }
 
-  readings.size - 1
+  samples.size - 1
 }
 
-proof fn shorter_parts(readings: [Reading], first: Int, last: Int, hold: Duration) {
-  require 0 <= first <= last < readings.size, not may_last(readings, first, last, hold)
-  require every later in 0..readings.size {
-    every earlier in 0..=later { readings[earlier].time <= readings[later].time }
+proof fn shorter_parts(samples: [Sample], first: Int, last: Int, hold: Duration) {
+  require 0 <= first <= last < samples.size, not may_last(samples, first, last, hold)
+  require every later in 0..samples.size {
+    every earlier in 0..=later { samples[earlier].time <= samples[later].time }
   }
 
   claim every from in first..=last {
-    every until in from..=last { not may_last(readings, from, until, hold) }
+    every until in from..=last { not may_last(samples, from, until, hold) }
   }
 }

@@ -1,9 +1,6 @@
-import ./still
+import ./samples { sample_at }
 
-fn reading(seconds: Int, degrees: Int) -> Reading {
-  exact = Point { seconds: F64(seconds), celsius: F64(degrees) }
-  Reading { time: 1s * seconds, temperature: degrees * degree, exact }
-}
+fn reading(seconds: Int, degrees: Int) -> Sample { sample_at(F64(seconds), F64(degrees)) }
 
 // Takes a reading each second, in whole degrees, and returns the ends of each plateau.
 fn ends(temperatures: [Int], band: Size, hold: Duration) -> List<(Int, Int)> {
@@ -41,12 +38,7 @@ test "the rounding of the clock and the thermometer doesn't move an opening plat
   // The climb gathers speed so gently that it takes less than a microsecond off each stretch.
   readings = List.filled_by(2000, at => {
     seconds = F64(at) / 299.0
-    celsius = 60.0 + 0.09 * seconds + 1e-7 * seconds * seconds
-    Reading {
-      time: Duration.from_float_seconds(seconds) else panic("it's a few seconds"),
-      temperature: still.temperature(celsius),
-      exact: Point { seconds, celsius },
-    }
+    sample_at(seconds, 60.0 + 0.09 * seconds + 1e-7 * seconds * seconds)
   })
 
   expect find(readings, Steadiness { band: 100, hold: 1s }) == [Stretch { first: 0, last: 332 }]
@@ -78,7 +70,7 @@ test "it matches a model that tries every stretch" (
 ) {
   // The model draws the curve in twelfths of a step and of a degree. No step moves by more than 4
   // degrees, so the curve always leaves the band on one of those marks.
-  var readings = List<Reading>(), marks = List<(Int, Int)>()
+  var readings = List<Sample>(), marks = List<(Int, Int)>()
   for (wait, degrees) in steps.first_items(14) {
     if marks.last() is some((time, level)) {
       for part in 1..=12 {

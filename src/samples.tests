@@ -1,8 +1,8 @@
 // The setups, stories and generated inputs that the tests of several modules share.
 import ./events { Purity }
-import ./plateaus { Point, Steadiness }
+import ./plateaus { Steadiness }
 import ./setup { Setup }
-import ./still { Sample }
+import ./still { Point, Sample }
 import ./story { Story }
 import ./units
 import ./vapor { Curve }
@@ -37,7 +37,7 @@ pub fn sample_at(seconds: F64, celsius: F64, shares: [F64] = [1.0]) -> Sample {
   Sample {
     time: Duration.from_float_seconds(seconds) else panic("a test's times are short"),
     thermometer: still.temperature(celsius),
-    exact: Point { seconds, celsius },
+    on_curve: Point { seconds, celsius },
     pot_temperature: still.temperature(celsius),
     left: List.filled(shares.size, 1),
     log_drop: shares.map(share => share.ln()),

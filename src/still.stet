@@ -1,6 +1,5 @@
 // Steps a distillation from its first drop until the heat is turned off.
 import ./column { Column, Level, Separation }
-import ./plateaus { Point, Reading }
 import ./setup { Setup }
 import ./units { Temperature, Time, Volume }
 import ./vapor
@@ -11,11 +10,16 @@ import ./vapor
 pub data Sample {
   time: Time,
   thermometer: Temperature,  // at the top of the column
-  exact: Point,              // its unrounded place on the thermometer's smooth curve
+  on_curve: Point,
   pot_temperature: Temperature,
   left: List<Volume>,   // in the pot, which still holds the drop
   log_drop: List<F64>,  // the logarithms of the drop's shares, by volume
 }
+
+// A point on the thermometer's smooth curve, which is taken to run straight from one to the next.
+// The curve is only for comparing how long stretches last, so its seconds aren't a time on the
+// clock, and the first point's are below zero.
+pub data Point { seconds: F64, celsius: F64 }
 
 // The failure of a run that would outlast the clock, which counts some 36,000 years.
 pub data Endless {}
@@ -26,10 +30,6 @@ pub const default_steps_per_percent = 100
 // A liquid has boiled away when less than this share of a drop is left. Leaving it out any sooner
 // would put a kink in the thermometer's curve, which could pass for a pause.
 const negligible_share = 1e-12
-
-pub fn Sample.reading(self) -> Reading {
-  Reading { time: @time, temperature: @thermometer, exact: @exact }
-}
 
 pub fn Sample.drop_shares(self) -> List<F64> { @log_drop.map(log => log.exp()) }
 
@@ -99,7 +99,7 @@ pub fn run(setup: Setup, steps_per_percent: Int = default_steps_per_percent) -> 
     samples.push(Sample {
       time,
       thermometer: temperature(step.separation.top_celsius),
-      exact: Point { seconds, celsius: step.separation.top_celsius },
+      on_curve: Point { seconds, celsius: step.separation.top_celsius },
       pot_temperature: temperature(step.separation.pot_celsius),
       left,
       log_drop: step.log_drop,
@@ -136,7 +136,7 @@ fn first_sample(setup: Setup, log_poured: [F64], drop_milliliters: F64, guess: [
   Sample {
     time: 0s,
     thermometer: temperature(first.top_celsius),
-    exact: Point { seconds: -step_seconds, celsius: first.top_celsius },
+    on_curve: Point { seconds: -step_seconds, celsius: first.top_celsius },
     pot_temperature: temperature(first.pot_celsius),
     left: setup.liquids.map(liquid => liquid.volume),
     log_drop: first.log_drop,

@@ -89,7 +89,9 @@ fn expect_same_curve_at_any_size(experiment: Experiment) {
   }
 
   expected = run(large, 2)
-  for at, sample in run(tiny, 2) { expect sample.exact.celsius == expected[at].exact.celsius }
+  for at, sample in run(tiny, 2) {
+    expect sample.on_curve.celsius == expected[at].on_curve.celsius
+  }
 }
 
 test "the thermometer's curve is the same for microliters as for liters" (experiment: Experiment) {

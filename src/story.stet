@@ -1,6 +1,6 @@
 // A finished run and its events: all that there is to tell, before any choice of how to tell it.
 import ./events { Event, Purity }
-import ./plateaus { Reading, Steadiness }
+import ./plateaus { Steadiness }
 import ./setup { Setup }
 import ./still { Sample }
 import ./units { Volume }
@@ -40,15 +40,6 @@ pub fn Story.new(
   samples = still.run(setup, steps_per_percent)
   found = events.find(samples, steadiness, purity)
   Story { setup, steadiness, purity, samples, events: found }
-}
-
-pub fn Story.readings(self) -> List<Reading> {
-  claim result.size == @samples.size
-  claim every at, sample in @samples {
-    result[at].time == sample.time and result[at].temperature == sample.thermometer
-  }
-
-  @samples.map(sample => sample.reading())
 }
 
 pub data NoSuchEvent { number: Int, last: Size }

@@ -24,7 +24,7 @@ fn introduction(story: Story, detail: Detail) -> List<Text> {
     != story.events.any(event => event.kind is :plateau(_))
   claim every line in result {
     if line.starts_with("The thermometer never ") {
-      plateaus.never_steady(story.readings(), story.steadiness)
+      plateaus.never_steady(story.samples, story.steadiness)
     }
   }
 
@@ -60,9 +60,9 @@ fn conditions(story: Story) -> List<Text> {
 fn no_plateau(story: Story) -> Text {
   claim is_about_no_plateau(result)
   claim result.starts_with("The thermometer never ")
-    == plateaus.never_steady(story.readings(), story.steadiness)
+    == plateaus.never_steady(story.samples, story.steadiness)
 
-  if plateaus.is_never_steady(story.readings(), story.steadiness) {
+  if plateaus.is_never_steady(story.samples, story.steadiness) {
     "The thermometer never stays {steady_rule(story)}, so there is no plateau."
   } else {
     "The thermometer has no pause that clearly stays {steady_rule(story)}, so no plateau is told."
