@@ -1,6 +1,6 @@
 // Finds where the thermometer holds steady.
 import ./still { Point, Sample }
-import ./units { degree }
+import ./units { Temperature, degree }
 
 // What counts as steady. The band is the most that any two readings may differ by.
 pub data Steadiness { band: Size, hold: Duration }
@@ -47,6 +47,8 @@ pub fn find(samples: [Sample], steadiness: Steadiness) -> List<Stretch> {
   claim is_one_after_another(result)
 
   band = F64(steadiness.band) / F64(degree)
+
+  // The search goes over these many times, and is quicker if they lie side by side.
   curve = samples.map(sample => sample.on_curve)
   starting = List.filled_by(curve.size, at => follow(curve, at, :forward, band))
   ending = List.filled_by(curve.size, at => follow(curve, at, :backward, band))
@@ -162,8 +164,17 @@ pub fn is_never_steady(samples: [Sample], steadiness: Steadiness) -> Bool {
     every earlier in 0..=later { samples[earlier].time <= samples[later].time }
   }
 
+  // The search goes over these many times, and is quicker if they lie side by side.
+  readings = samples.map(sample => sample.thermometer)
   for first in 0..samples.size {
-    last = steady_until(samples, first, steadiness.band)
+    last = steady_until(readings, first, steadiness.band)
+    prove stays_within(samples, first, last, steadiness.band)
+    prove every later in last + 1..samples.size {
+      not stays_within(samples, first, later, steadiness.band)
+    } by {
+      prove not is_within(readings, first, later, steadiness.band)
+    }
+
     start = samples[first].time
     end = samples[last].time
     spoken = units.to_second(end) - units.to_second(start)
@@ -182,21 +193,27 @@ pub fn is_never_steady(samples: [Sample], steadiness: Steadiness) -> Bool {
 }
 
 // The end of the longest stretch of readings that begins at `first` and stays within the band.
-fn steady_until(samples: [Sample], first: Size, band: Size) -> Size {
-  require first < samples.size
-  claim stays_within(samples, first, result, band)
-  claim every last in result + 1..samples.size { not stays_within(samples, first, last, band) }
+fn steady_until(readings: [Temperature], first: Size, band: Size) -> Size {
+  require first < readings.size
+  claim first <= result < readings.size and is_within(readings, first, result, band)
+  claim every last in result + 1..readings.size { not is_within(readings, first, last, band) }
 
-  var lowest = samples[first].thermometer, highest = lowest
-  for next in first + 1..samples.size {
-    invariant every at in first..next { lowest <= samples[at].thermometer <= highest }
+  var lowest = readings[first], highest = lowest
+  for next in first + 1..readings.size {
+    invariant every at in first..next { lowest <= readings[at] <= highest }
 
-    lowest = min(lowest, samples[next].thermometer)
-    highest = max(highest, samples[next].thermometer)
+    lowest = min(lowest, readings[next])
+    highest = max(highest, readings[next])
     if highest - lowest > band { return next - 1 }
   }
 
-  samples.size - 1
+  readings.size - 1
+}
+
+spec fn is_within(readings: [Temperature], first: Int, last: Int, band: Int) -> Bool {
+  0 <= first <= last < readings.size and every one in first..=last {
+    every other in first..=last { readings[one] - readings[other] <= band }
+  }
 }
 
 proof fn shorter_parts(samples: [Sample], first: Int, last: Int, hold: Duration) {
