@@ -2,7 +2,22 @@
 // rest.
 import unicode
 
-pub type Name = Text where is_speakable(it)
+// A name as the tutor wrote it. These are all the rules on one name, each with the words that
+// refuse it, which follow "the field name". The first one that's broken is the one that's told.
+pub type WrittenName = Text
+  where is_one_line(it), "must be one line of text that isn't blank",
+    not as_told(it).chars.any(c => is_symbol(c)),
+    "must be in words, with no symbols but the hyphens, commas, apostrophes and brackets of a chemical name. Brackets must be round or square, and a plus or minus sign must stand alone in round ones",
+    not as_told(it).chars.any(c => is_invisible(c)),
+    "must have no invisible characters, which pasted text can bring",
+    not has_stray_point(as_told(it).char_list()), "can have a point only between two digits",
+    not has_too_many_marks(as_told(it)),
+    "must have at most three marks in a row, counting hyphens, commas, apostrophes and brackets",
+    as_told(it).chars.any(c => unicode.is_letter(c)), "must have at least one letter",
+    not has_silent_word(as_told(it)), "must have a letter or a digit in every word"
+
+// A name as it's told, which keeps the same rules.
+pub type Name = WrittenName where it == as_told(it)
 
 // Chemists need these, as in "2,2,4-trimethylpentane" and "(R)-limonene". A word processor turns
 // some of them into the others.
@@ -19,28 +34,22 @@ pub fn as_told(written: Str) -> Text {
   name.replace("(+)", "(plus)").replace("(±)", "(plus or minus)")
 }
 
-// The rules for a name as it's told. Each is judged by itself, so that a refusal can say which one
-// is broken. The module setup has the words for each.
-pub type Rule =
-  | no_symbols
-  | nothing_invisible
-  | points_in_numbers
-  | few_marks_in_a_row
-  | has_letter
-  | no_silent_word
-
-pub fn is_speakable(name: Str) -> Bool { Rule.all.all(rule => keeps(name, rule)) }
-
-pub fn keeps(name: Str, rule: Rule) -> Bool {
-  match rule {
-    :no_symbols => not name.chars.any(c => is_symbol(c))
-    :nothing_invisible => not name.chars.any(c => is_invisible(c))
-    :points_in_numbers => not has_stray_point(name.char_list())
-    :few_marks_in_a_row => not has_too_many_marks(name)
-    :has_letter => name.chars.any(c => unicode.is_letter(c))
-    :no_silent_word =>
-      name.split(' ').all(word => word.chars.any(c => unicode.is_letter(c) or unicode.is_digit(c)))
+// The first name that sounds like an earlier one, as names do that differ only in their capitals.
+pub fn first_repeat(names: [Name]) -> Name? {
+  var heard = Set<Text>()
+  for name in names {
+    key = unicode.name_key(name)
+    if heard.has(key) { return name }
+    heard.add(key)
   }
+
+  none
+}
+
+const line_breaks = "\n\r\u{b}\u{c}\u{85}\u{2028}\u{2029}"
+
+fn is_one_line(name: Str) -> Bool {
+  not unicode.trim(name).is_empty() and not name.chars.any(c => line_breaks.chars.has(c))
 }
 
 // Letters, accents and numbers aren't symbols, in any script.
@@ -76,4 +85,8 @@ fn has_too_many_marks(name: Str) -> Bool {
   }
 
   false
+}
+
+fn has_silent_word(name: Str) -> Bool {
+  name.split(' ').any(word => not word.chars.any(c => unicode.is_letter(c) or unicode.is_digit(c)))
 }

@@ -1,3 +1,5 @@
+fn is_speakable(name: Str) -> Bool { Name.of("{name}") is not none }
+
 test "chemists' names are speakable" {
   expect is_speakable(
     each(
@@ -42,4 +44,10 @@ test "no name brings a symbol or a run of spaces into the account" (first: u8, s
     expect not name.contains("  ") and not name.contains(". ") and not name.ends_with(".")
     expect name.bytes.all(byte => byte >= ' ' and not `!"#$%&*+/:;<=>?@\^_{|}~`.has(byte))
   }
+}
+
+// Reading a setup relies on this, and would panic otherwise.
+test "a name that's accepted as it's written is a name as it's told" (text: Text) {
+  written = each("a", " (+)a", "a\u{a0}((-)", "(±)(\u{2212})") + text + each("", "\tb ", ")")
+  if WrittenName.of(written) is some(name) { expect is_speakable(as_told(name)) }
 }

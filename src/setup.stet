@@ -1,8 +1,7 @@
 // Reads the tutor's file, and refuses a setup that can't be distilled.
 import json { Json }
-import unicode
 import ./mistakes
-import ./names { Name }
+import ./names { Name, WrittenName }
 import ./units { Volume }
 import ./vapor { Curve, kelvin_at_zero_celsius }
 
@@ -69,25 +68,6 @@ type Density = F64 where 0.01 <= it <= 25.0, "must be from 0.01 to 25 grams per 
 type MolarMass = F64 where 2.0 <= it <= 5000.0, "must be from 2 to 5000 grams per mole"
 
 type Milliliters = F64 where 0.001 <= it <= 1_000_000.0, "must be from 0.001 to 1000000 milliliters"
-
-type WrittenName = Text
-  where is_one_line(it), "must be one line of text that isn't blank",
-    keeps(it, :no_symbols),
-    "must be in words, with no symbols but the hyphens, commas, apostrophes and brackets of a chemical name. Brackets must be round or square, and a plus or minus sign must stand alone in round ones",
-    keeps(it, :nothing_invisible), "must have no invisible characters, which pasted text can bring",
-    keeps(it, :points_in_numbers), "can have a point only between two digits",
-    keeps(it, :few_marks_in_a_row),
-    "must have at most three marks in a row, counting hyphens, commas, apostrophes and brackets",
-    keeps(it, :has_letter), "must have at least one letter",
-    keeps(it, :no_silent_word), "must have a letter or a digit in every word"
-
-fn keeps(written: Str, rule: names.Rule) -> Bool { names.keeps(names.as_told(written), rule) }
-
-const line_breaks = "\n\r\u{b}\u{c}\u{85}\u{2028}\u{2029}"
-
-fn is_one_line(name: Str) -> Bool {
-  not unicode.trim(name).is_empty() and not name.chars.any(c => line_breaks.chars.has(c))
-}
 
 pub fn read(source: [u8]) -> Setup {
   file = json.decode_strict<SetupFile>(source, accepts_non_finite: false) catch e {
@@ -173,16 +153,9 @@ fn check_amounts(liquids: [Liquid]) {
   }
 }
 
-// Names that differ only in their capitals sound the same.
 fn check_names(liquids: [Liquid]) {
-  var heard = Set<Text>()
-  for liquid in liquids {
-    key = unicode.name_key(liquid.name)
-    if heard.has(key) {
-      fail Refused { reason: "Two liquids are named {liquid.name}." }
-    }
-
-    heard.add(key)
+  if names.first_repeat(liquids.map(liquid => liquid.name)) is some(name) {
+    fail Refused { reason: "Two liquids are named {name}." }
   }
 }
 
