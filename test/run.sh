@@ -24,6 +24,18 @@ expect_exit 0 "$PROGRAM" "$project/examples/benzene-toluene.json" --detail stage
   --change-at-event 4 --change-at-event 6
 diff "$project/test/benzene-toluene.txt" out
 
+# The README's example runs as it's shown: its blocks are the setup, the commands and the output.
+readme_block() {
+  awk -v wanted="$1" '/^    / { count += !inside; inside = 1; if (count == wanted) print substr($0, 5); next }
+    { inside = 0 }' "$project/README.md"
+}
+
+mkdir examples
+readme_block 1 > examples/benzene-toluene.json
+diff "$project/examples/benzene-toluene.json" examples/benzene-toluene.json
+expect_exit 0 "$PROGRAM" $(readme_block 2 | sed -n 's|^tmp/distill ||p')
+readme_block 3 | diff - out
+
 expect_exit 2 "$PROGRAM" missing
 expect_text err 'no such file or folder'
 
