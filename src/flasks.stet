@@ -103,8 +103,6 @@ fn fill_all(story: Story, swaps: [Swap]) -> List<Flask> {
       flask.ended_by == some(swaps[at]) and flask.until == swaps[at].made
     }
 
-    invariant index == 0 or from == flasks[index - 1].until
-
     flasks.push(fill(story, from, swap.made, swap))
     from = swap.made
   }

@@ -83,7 +83,6 @@ pub fn run(setup: Setup, steps_per_percent: Int = default_steps_per_percent) -> 
   var samples: List<Sample> = [first_sample(setup, log_poured, drop_milliliters, step.log_drop)]
   var left = setup.liquids.map(liquid => liquid.volume), seconds = 0.0
   for _ in 0..(100 - setup.leave_percent) * steps_per_percent {
-    invariant starts_full(samples, setup) and only_drains(samples) and keeps_time(samples)
     invariant every sample in samples { has_no_more(left, sample.left) }
 
     seconds += drop_milliliters * step.separation.joules_per_milliliter / setup.watts

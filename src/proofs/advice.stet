@@ -208,9 +208,7 @@ proof fn nothing_beats_the_plan(
 
   if are_at_spoken_totals(others) and flasks.collect(story, others, delay) returns theirs {
     filled = theirs.flasks
-    prove every swap in flasks.swaps_of(filled) { others.has(swap.change) } by {
-      prove others.count_of(swap.change) > 0
-    }
+    prove every swap in flasks.swaps_of(filled) { others.has(swap.change) }
 
     prove every swap in flasks.swaps_of(filled) { is_stop(totals, swap.made) }
     flasks_trail_the_plan(story, totals, plans, filled, filled.size)
